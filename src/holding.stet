@@ -1,0 +1,71 @@
+// What one person has put into one product.
+must only panic explicitly
+
+import ./units { Money, Multiplier, Stake, WorkValue, storable }
+import ./work { WorkAccount }
+
+pub type Holding {
+  pub readonly work: WorkAccount = WorkAccount(),
+  pub readonly cash_stake: Stake = 0,
+  pub readonly equipment_stake: Stake = 0,
+  pub readonly spent: Money = 0,  // on expenses
+  pub readonly repaid: Money = 0,
+}
+  // Nobody is repaid more than they spent.
+  claim @repaid <= @spent
+  claim @work.stake + @cash_stake + @equipment_stake <= Int.max_value()
+
+pub fn Holding.new() -> Holding { Holding {} }
+
+pub fn Holding.stake(self) -> Stake {
+  // Once all the work is paid for, none of the stake comes from it.
+  claim if @work.paid >= @work.logged { result == @cash_stake + @equipment_stake }
+
+  @work.stake + @cash_stake + @equipment_stake
+}
+
+// Expenses that haven't been repaid yet.
+pub fn Holding.owed(self) -> Money { @spent - @repaid }
+
+pub fn Holding.log_work(edit self, value: WorkValue, multiplier: Multiplier) {
+  var account = @work
+  account.log(value, multiplier)
+  @check_room_for(account.stake - @work.stake)
+  @work = account
+}
+
+pub fn Holding.pay_wages(edit self, wages: Money) {
+  claim if succeeds { @work.paid == old @work.paid + wages * 100 }
+
+  @work.pay(in_hundredths(wages))
+}
+
+pub fn Holding.risk_cash(edit self, amount: Money, multiplier: Multiplier) {
+  earned = stake_for(amount, multiplier)
+  @check_room_for(earned)
+  @cash_stake += earned
+}
+
+pub fn Holding.risk_equipment(edit self, value: Money, multiplier: Multiplier) {
+  earned = stake_for(value, multiplier)
+  @check_room_for(earned)
+  @equipment_stake += earned
+}
+
+pub fn Holding.add_expense(edit self, amount: Money) { @spent = storable(i128(@spent) + amount) }
+
+pub fn Holding.repay(edit self, amount: Money) {
+  require amount <= @owed()
+
+  @repaid += amount
+}
+
+fn Holding.check_room_for(self, more_stake: Int) {
+  _ = storable(i128(more_stake) + @work.stake + @cash_stake + @equipment_stake)
+}
+
+fn stake_for(risked: Money, multiplier: Multiplier) -> Stake {
+  storable(i128(in_hundredths(risked)) * multiplier.units)
+}
+
+fn in_hundredths(amount: Money) -> WorkValue { storable(i128(amount) * 100) }

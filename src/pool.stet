@@ -1,0 +1,62 @@
+// Everyone's holdings in one product, which is the base game or an expansion.
+must only panic explicitly
+
+import ./holding { Holding }
+import ./units { Money }
+import ./waterfall { Claimant, Payout }
+
+// The holdings are in the order in which they were opened, which settles ties in rounding.
+pub type Pool { pub readonly holdings: Map<Text, Holding> = Map() }
+
+pub fn Pool.new() -> Pool { Pool {} }
+
+// Someone who has put nothing into this product has an empty holding.
+pub fn Pool.holding(self, person: Str) -> Holding { @holdings.get(person) else Holding() }
+
+// Changes one person's holding, or nothing at all if `change` fails.
+pub fn Pool.update<E>(edit self, person: Str, change: fn(edit Holding) fails E) {
+  var changed = @holding(person)
+  change(edit changed)
+  @holdings[person] = changed
+}
+
+// Whether `payouts` repays this pool's expenses, and shares the rest of `amount` by its stakes.
+pub spec fn Pool.is_divided_fairly(self, amount: Int, payouts: [Payout]) -> Bool {
+  holders = @holdings.entry_list()
+  all_owed = holders.sum(holder => holder.value.owed())
+  all_stakes = holders.sum(holder => holder.value.stake())
+  profit = max(amount - all_owed, 0)
+
+  payouts.size == holders.size
+    and payouts.sum(payout => payout.reimbursed) == min(amount, all_owed)
+    and every i, payout in payouts {
+      payout.person == holders[i].key
+        and payout.reimbursed <= holders[i].value.owed()
+        and waterfall.is_proportional(payout.share, profit, holders[i].value.stake(), all_stakes)
+    }
+}
+
+// Works out who gets what. Returns none if there's money left after expenses and nobody has a
+// stake.
+pub fn Pool.divide(self, amount: Money) -> List<Payout>? {
+  claim if result is some(payouts) {
+    waterfall.total_paid(payouts) == amount and @is_divided_fairly(amount, payouts)
+  }
+
+  claim if result is none {
+    every _, held in @holdings { held.stake() == 0 }
+  }
+
+  claimants =
+    @holdings.map((person, held) => Claimant { person, owed: held.owed(), stake: held.stake() })
+  waterfall.divide(amount, claimants)
+}
+
+// Records the repayments in what `divide` has just returned.
+pub fn Pool.settle(edit self, payouts: [Payout]) {
+  for payout in payouts {
+    edit held = @holdings.get(payout.person) else panic("only holders are paid")
+    if payout.reimbursed > held.owed() { panic("payouts are only settled once") }
+    held.repay(payout.reimbursed)
+  }
+}

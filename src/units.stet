@@ -7,8 +7,13 @@ pub type Money = Int where it >= 0
 // and multipliers have two decimal places each, so a contribution's stake needs no rounding.
 pub type Stake = Int where it >= 0
 
+// A stake as people read it.
+pub type Points = Decimal(4)
+
 // Hundredths of a currency unit. Work is valued in these, since hours needn't be whole.
 pub type WorkValue = Int where it >= 0
+
+pub type Hours = Decimal(2) where it >= 0
 
 // How many points each currency unit that's risked earns.
 pub type Multiplier = Decimal(2) where it >= 0

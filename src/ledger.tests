@@ -1,0 +1,69 @@
+const today = time.Date { year: 2026, month: 3, day: 10 }
+
+// Ann charges 40 an hour and Bo 25, and they make Game and its expansion, Cellar.
+fn team(events: [Event]) -> Ledger {
+  var books = Ledger()
+  record_all(edit books, [:product("Game"), :product("Cellar"), :join("Ann", 40), :join("Bo", 25)])
+  record_all(edit books, events)
+  books
+}
+
+fn record_all(edit books: Ledger, events: [Event]) {
+  for event in events { books.record(today, event) }
+}
+
+fn Ledger.points(self, person: Str, product: Str) -> units.Points {
+  units.Points.units(@pools[product].holding(person).stake())
+}
+
+fn Ledger.refusal(self, event: Event) -> Refusal? {
+  var books = copy self
+  books.record(today, event) catch refusal { return refusal }
+  none
+}
+
+test "a new rate or multiplier applies only to later contributions" {
+  books = team([
+    :post("Ann", "Game", :work(10)),
+    :multiplier(:work, 2),
+    :post("Ann", "Game", :work(10)),
+    :rate("Ann", 50),
+    :post("Ann", "Game", :work(0.25)),
+  ])
+  expect books.points("Ann", "Game") == 400 + 800 + 25
+}
+
+test "cash and equipment have their own multipliers, and each product its own stakes" {
+  books = team([
+    :multiplier(:cash, 4),
+    :multiplier(:equipment, 1.5),
+    :post("Bo", "Game", :cash(100)),
+    :post("Bo", "Cellar", :equipment(101)),
+  ])
+  expect (books.points("Bo", "Game"), books.points("Bo", "Cellar")) == (400, 151.5)
+}
+
+test "whole wages can pay off work that's worth a fraction of a unit" {
+  var books = team([:post("Bo", "Game", :work(1.5)), :post("Bo", "Game", :wages(37))])
+  expect books.points("Bo", "Game") == 0.5
+  books.record(today, :post("Bo", "Game", :wages(1)))
+  expect books.points("Bo", "Game") == 0
+}
+
+test "mistakes are refused" {
+  books = team([:post("Ann", "Game", :expense(50))])
+  expect books.refusal(:join("Ann", 1)) == :name_taken("Ann")
+  expect books.refusal(:product("Game")) == :name_taken("Game")
+  expect books.refusal(:rate("Cy", 1)) == :unknown_person("Cy")
+  expect books.refusal(:post("Cy", "Game", :cash(1))) == :unknown_person("Cy")
+  expect books.refusal(:post("Ann", "Attic", :cash(1))) == :unknown_product("Attic")
+  expect books.refusal(:post("Ann", "Game", :repayment(51))) == :more_than_owed(50)
+  expect books.refusal(:post("Ann", "Game", :repayment(50))) is none
+  expect books.refusal(:post("Ann", "Game", :cash(Int.max_value()))) == :too_large
+  expect books.refusal(:post("Ann", "Game", :expense(Int.max_value()))) == :too_large
+}
+
+test "nothing can be backdated" {
+  var books = team([])
+  expect books.record(today.with_day(9), :post("Ann", "Game", :work(1))) fails :backdated(_)
+}

@@ -8,6 +8,7 @@ pub type Event =
   | rate(person: Text, hourly_rate: Money)  // for later work
   | multiplier(Risk, Multiplier)            // for later contributions
   | post(person: Text, product: Text, posting: Posting)
+  | sale(amount: Money, sold: Sold)
 
 // The three things that earn a stake.
 pub type Risk = work | cash | equipment
@@ -21,12 +22,20 @@ pub type Posting =
   | wages(Money)      // pays for work, which then earns no stake
   | repayment(Money)  // pays back expenses
 
+pub type Sold = alone(product: Text) | bundle(List<BundleItem>)
+
+// `price` is the product's list price. Only the ratios between a bundle's prices matter.
+pub data BundleItem { product: Text, price: Money }
+
 pub type Refusal =
   | backdated(latest: time.Date)
   | unknown_person(Text)
   | unknown_product(Text)
   | name_taken(Text)
   | more_than_owed(owed: Money)
+  | no_stakes(product: Text)
+  | twice_in_bundle(product: Text)
+  | unpriced_bundle
   | too_large
 
 pub Refusal is Shown {
@@ -37,6 +46,9 @@ pub Refusal is Shown {
       :unknown_product(product) => "there's no product called {product}"
       :name_taken(name) => "the name {name} is already taken"
       :more_than_owed(owed) => "this repays more than the {owed} that's owed in expenses"
+      :no_stakes(product) => "nobody has a stake in {product}, so its income can't be divided"
+      :twice_in_bundle(product) => "{product} is in the bundle twice"
+      :unpriced_bundle => "a bundle needs a product whose price is above 0"
       :too_large => "this makes a total too large to count"
     }
   }

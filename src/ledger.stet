@@ -2,9 +2,10 @@
 must only panic explicitly
 
 import time
-import ./events { Event, Posting, Refusal }
+import ./events { Event, Posting, Refusal, Sold }
 import ./holding { Holding }
 import ./pool { Pool }
+import ./receipt { Receipt }
 import ./units { Money, Multiplier, TooLarge, storable }
 
 pub data Member { hourly_rate: Money }
@@ -15,8 +16,11 @@ pub type Ledger {
   pub readonly date: time.Date? = none,  // of the latest event
   pub readonly members: Map<Text, Member> = Map(),
   pub readonly pools: Map<Text, Pool> = Map(),  // by product
+  pub readonly receipts: List<Receipt> = [],    // oldest first
   multipliers: Multipliers = Multipliers {},
 }
+  // Nothing changes money that has already been distributed.
+  claim every method { (old @receipts).is_prefix_of(@receipts) }
 
 pub fn Ledger.new() -> Ledger { Ledger {} }
 
@@ -31,12 +35,24 @@ pub fn Ledger.record(edit self, date: time.Date, event: Event) fails Refusal {
     }
   }
 
+  // A sale adds one receipt for its whole amount. That goes to just the products that were sold,
+  // and each divides its part by its own expenses and stakes, as they stood before the sale.
+  claim if succeeds and event is :sale(amount, sold) {
+    @receipts.size == old @receipts.size + 1
+      and @receipts.last() is some(added)
+      and added.amount == amount
+      and added.is_for(sold)
+      and every portion in added.portions { portion.is_fair(old @pools) }
+  }
+
+  claim event is :sale(_, _) or @receipts == old @receipts
+
   if @date is some(latest) and date < latest { fail :backdated(latest) }
-  @apply(event) catch TooLarge(_) { fail :too_large }
+  @apply(date, event) catch TooLarge(_) { fail :too_large }
   @date = date
 }
 
-fn Ledger.apply(edit self, event: Event) {
+fn Ledger.apply(edit self, date: time.Date, event: Event) {
   match event {
     :product(name) => {
       if @pools.has(name) { fail Refusal.name_taken(name) }
@@ -51,6 +67,7 @@ fn Ledger.apply(edit self, event: Event) {
     :multiplier(:cash, multiplier) => @multipliers.cash = multiplier
     :multiplier(:equipment, multiplier) => @multipliers.equipment = multiplier
     :post(person, product, posting) => @post(person, product, posting)
+    :sale(amount, sold) => @distribute(date, amount, sold)
   }
 }
 
@@ -78,4 +95,14 @@ fn post_to(edit held: Holding, posting: Posting, member: Member, multipliers: Mu
       held.repay(amount)
     }
   }
+}
+
+fn Ledger.distribute(edit self, date: time.Date, amount: Money, sold: Sold) {
+  divided = receipt.divide(date, amount, sold, @pools)
+  for portion in divided.portions {
+    edit product_pool = @pools.get(portion.product) else panic("a portion comes from a pool")
+    product_pool.settle(portion.payouts)
+  }
+
+  @receipts.push(divided)
 }

@@ -1,15 +1,15 @@
 const today = time.Date { year: 2026, month: 3, day: 10 }
 
 // Ann charges 40 an hour and Bo 25, and they make Game and its expansion, Cellar.
-fn team(events: [Event]) -> Ledger {
+fn team(history: [Event]) -> Ledger {
   var books = Ledger()
   record_all(edit books, [:product("Game"), :product("Cellar"), :join("Ann", 40), :join("Bo", 25)])
-  record_all(edit books, events)
+  record_all(edit books, history)
   books
 }
 
-fn record_all(edit books: Ledger, events: [Event]) {
-  for event in events { books.record(today, event) }
+fn record_all(edit books: Ledger, history: [Event]) {
+  for event in history { books.record(today, event) }
 }
 
 fn Ledger.points(self, person: Str, product: Str) -> units.Points {
@@ -66,4 +66,55 @@ test "mistakes are refused" {
 test "nothing can be backdated" {
   var books = team([])
   expect books.record(today.with_day(9), :post("Ann", "Game", :work(1))) fails :backdated(_)
+}
+
+// Returns each payout as "product person reimbursed+share".
+fn Ledger.sell(edit self, amount: Money, sold: Sold) -> List<Text> {
+  @record(today, :sale(amount, sold))
+  @receipts[@receipts.size - 1].portions.flat_map(portion => {
+    portion.payouts.map(paid => "{portion.product} {paid.person} {paid.reimbursed}+{paid.share}")
+  })
+}
+
+fn bundle(prices: [(Str, Money)]) -> Sold {
+  :bundle(prices.map(((product, price)) => events.BundleItem { product, price }))
+}
+
+test "a sale of the base game pays neither the expansion's work nor its expenses" {
+  var books = team([
+    :post("Ann", "Game", :work(1)),
+    :post("Bo", "Cellar", :work(1000)),
+    :post("Bo", "Cellar", :expense(500)),
+  ])
+  expect books.sell(100, :alone("Game")) == ["Game Ann 0+100"]
+}
+
+test "a bundle is split by list price, and each product repays its own expenses" {
+  var books = team([
+    :post("Ann", "Game", :work(1)),
+    :post("Bo", "Cellar", :work(1)),
+    :post("Ann", "Cellar", :expense(30)),
+  ])
+  both = bundle([("Game", 15), ("Cellar", 5)])
+  expect books.sell(101, both) == ["Game Ann 0+76", "Cellar Bo 0+0", "Cellar Ann 25+0"]
+  expect books.sell(100, both) == ["Game Ann 0+75", "Cellar Bo 0+20", "Cellar Ann 5+0"]
+}
+
+test "later work dilutes only later receipts, even on the same day" {
+  var books = team([:post("Ann", "Game", :cash(100))])
+  expect books.sell(100, :alone("Game")) == ["Game Ann 0+100"]
+  first = books.receipts[0]
+  books.record(today, :post("Bo", "Game", :work(12)))
+  expect books.sell(100, :alone("Game")) == ["Game Ann 0+25", "Game Bo 0+75"]
+  expect books.receipts[0] == first
+}
+
+test "a sale that can't be divided is refused" {
+  books = team([:post("Ann", "Game", :work(1))])
+  expect books.refusal(:sale(1, :alone("Attic"))) == :unknown_product("Attic")
+  expect books.refusal(:sale(1, :alone("Cellar"))) == :no_stakes("Cellar")
+  expect books.refusal(:sale(9, bundle([("Game", 1), ("Cellar", 1)]))) == :no_stakes("Cellar")
+  expect books.refusal(:sale(9, bundle([("Game", 1), ("Game", 1)]))) == :twice_in_bundle("Game")
+  expect books.refusal(:sale(9, bundle([("Game", 0), ("Cellar", 0)]))) == :unpriced_bundle
+  expect books.refusal(:sale(9, bundle([]))) == :unpriced_bundle
 }

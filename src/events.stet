@@ -1,6 +1,6 @@
 // What a team can record in its ledger, and why the ledger may refuse it.
 import time
-import ./units { Hours, Money, Multiplier }
+import ./units { Hours, Money, Multiplier, Percent }
 
 pub type Event =
   | product(name: Text)  // the base game or an expansion
@@ -9,6 +9,7 @@ pub type Event =
   | multiplier(Risk, Multiplier)            // for later contributions
   | post(person: Text, product: Text, posting: Posting)
   | sale(amount: Money, sold: Sold)
+  | leave(person: Text, terms: Terms)
 
 // The three things that earn a stake.
 pub type Risk = work | cash | equipment
@@ -27,11 +28,16 @@ pub type Sold = alone(product: Text) | bundle(List<BundleItem>)
 // `price` is the product's list price. Only the ratios between a bundle's prices matter.
 pub data BundleItem { product: Text, price: Money }
 
+// How much of each kind of stake someone keeps when they leave. They forfeit the rest.
+pub data Terms { work: Percent, cash: Percent, equipment: Percent }
+
 pub type Refusal =
   | backdated(latest: time.Date)
   | unknown_person(Text)
   | unknown_product(Text)
   | name_taken(Text)
+  | departed(person: Text)
+  | advance_after_leaving
   | more_than_owed(owed: Money)
   | no_stakes(product: Text)
   | twice_in_bundle(product: Text)
@@ -45,6 +51,8 @@ pub Refusal is Shown {
       :unknown_person(person) => "{person} hasn't joined"
       :unknown_product(product) => "there's no product called {product}"
       :name_taken(name) => "the name {name} is already taken"
+      :departed(person) => "{person} is no longer on the team"
+      :advance_after_leaving => "this is more than their unpaid work, and they'll do no more"
       :more_than_owed(owed) => "this repays more than the {owed} that's owed in expenses"
       :no_stakes(product) => "nobody has a stake in {product}, so its income can't be divided"
       :twice_in_bundle(product) => "{product} is in the bundle twice"

@@ -1,11 +1,14 @@
 // What one person has put into one product.
 must only panic explicitly
 
-import ./units { Money, Multiplier, Stake, WorkValue, storable }
+import ./events { Terms }
+import ./units { Money, Multiplier, Percent, Stake, WorkValue, storable }
 import ./work { WorkAccount }
 
 pub type Holding {
   pub readonly work: WorkAccount = WorkAccount(),
+  // A leaver's work stays on its account, so that wages paid later still cancel its stake.
+  pub readonly work_kept: Percent = 100,
   pub readonly cash_stake: Stake = 0,
   pub readonly equipment_stake: Stake = 0,
   pub readonly spent: Money = 0,  // on expenses
@@ -17,11 +20,13 @@ pub type Holding {
 
 pub fn Holding.new() -> Holding { Holding {} }
 
+pub fn Holding.work_stake(self) -> Stake { percent_of(@work.stake, @work_kept) }
+
 pub fn Holding.stake(self) -> Stake {
   // Once all the work is paid for, none of the stake comes from it.
   claim if @work.paid >= @work.logged { result == @cash_stake + @equipment_stake }
 
-  @work.stake + @cash_stake + @equipment_stake
+  @work_stake() + @cash_stake + @equipment_stake
 }
 
 // Expenses that haven't been repaid yet.
@@ -60,6 +65,22 @@ pub fn Holding.repay(edit self, amount: Money) {
   @repaid += amount
 }
 
+// Whether this is what `before` comes to when its owner leaves on these terms.
+pub spec fn Holding.follows_terms(self, before: Holding, terms: Terms) -> Bool {
+  @work_stake() == before.work.stake * terms.work / 100
+    and @cash_stake == before.cash_stake * terms.cash / 100
+    and @equipment_stake == before.equipment_stake * terms.equipment / 100
+    and @owed() == before.owed()
+}
+
+pub fn Holding.leave(edit self, terms: Terms) {
+  claim @follows_terms(old self, terms)
+
+  @work_kept = terms.work
+  @cash_stake = percent_of(@cash_stake, terms.cash)
+  @equipment_stake = percent_of(@equipment_stake, terms.equipment)
+}
+
 fn Holding.check_room_for(self, more_stake: Int) {
   _ = storable(i128(more_stake) + @work.stake + @cash_stake + @equipment_stake)
 }
@@ -69,3 +90,9 @@ fn stake_for(risked: Money, multiplier: Multiplier) -> Stake {
 }
 
 fn in_hundredths(amount: Money) -> WorkValue { storable(i128(amount) * 100) }
+
+fn percent_of(stake: Stake, percent: Percent) -> Stake {
+  claim result == stake * percent / 100 and result <= stake
+
+  Int(i128(stake) * percent / 100)
+}

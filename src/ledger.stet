@@ -2,13 +2,15 @@
 must only panic explicitly
 
 import time
-import ./events { Event, Posting, Refusal, Sold }
+import ./events { Event, Posting, Refusal, Sold, Terms }
 import ./holding { Holding }
 import ./pool { Pool }
 import ./receipt { Receipt }
 import ./units { Money, Multiplier, TooLarge, storable }
 
-pub data Member { hourly_rate: Money }
+pub data Member { hourly_rate: Money, status: Status = :active }
+
+pub type Status = active | left(time.Date, Terms)
 
 data Multipliers { work: Multiplier = 1, cash: Multiplier = 1, equipment: Multiplier = 1 }
 
@@ -47,6 +49,14 @@ pub fn Ledger.record(edit self, date: time.Date, event: Event) fails Refusal {
 
   claim event is :sale(_, _) or @receipts == old @receipts
 
+  // Someone who leaves keeps the agreed part of each stake, and is still owed their expenses.
+  claim if succeeds and event is :leave(person, terms) {
+    every product, before in old @pools {
+      @pools.get(product) is some(after)
+        and after.holding(person).follows_terms(before.holding(person), terms)
+    }
+  }
+
   if @date is some(latest) and date < latest { fail :backdated(latest) }
   @apply(date, event) catch TooLarge(_) { fail :too_large }
   @date = date
@@ -62,12 +72,16 @@ fn Ledger.apply(edit self, date: time.Date, event: Event) {
       if @members.has(person) { fail Refusal.name_taken(person) }
       @members[person] = Member { hourly_rate }
     }
-    :rate(person, hourly_rate) => @members[person] = Member { ..@member(person), hourly_rate }
+    :rate(person, hourly_rate) => @members[person] = Member {
+      ..@active_member(person),
+      hourly_rate,
+    }
     :multiplier(:work, multiplier) => @multipliers.work = multiplier
     :multiplier(:cash, multiplier) => @multipliers.cash = multiplier
     :multiplier(:equipment, multiplier) => @multipliers.equipment = multiplier
     :post(person, product, posting) => @post(person, product, posting)
     :sale(amount, sold) => @distribute(date, amount, sold)
+    :leave(person, terms) => @leave(date, person, terms)
   }
 }
 
@@ -75,8 +89,24 @@ fn Ledger.member(self, person: Str) -> Member {
   @members.get(person) else fail Refusal.unknown_person(person)
 }
 
+fn Ledger.active_member(self, person: Str) -> Member {
+  member = @member(person)
+  if member.status is not :active { fail Refusal.departed(person) }
+  member
+}
+
+// Only someone on the team can earn a stake, but debts to anyone can be recorded and paid.
+table may_post(status: Status, posting: Posting) -> Bool {
+  :active     | _                                     => true
+  _           | :work(_) or :cash(_) or :equipment(_) => false
+  _           | :expense(_) or :repayment(_)          => true
+  :left(_, _) | :wages(_)                             => true
+}
+
 fn Ledger.post(edit self, person: Str, product: Str, posting: Posting) {
   member = @member(person)
+  if not may_post(member.status, posting) { fail Refusal.departed(person) }
+
   multipliers = @multipliers
   edit product_pool = @pools.get(product) else fail Refusal.unknown_product(product)
   product_pool.update(person, held => post_to(edit held, posting, member, multipliers))
@@ -89,7 +119,14 @@ fn post_to(edit held: Holding, posting: Posting, member: Member, multipliers: Mu
     :cash(amount) => held.risk_cash(amount, multipliers.cash)
     :equipment(value) => held.risk_equipment(value, multipliers.equipment)
     :expense(amount) => held.add_expense(amount)
-    :wages(amount) => held.pay_wages(amount)
+    :wages(amount) => {
+      held.pay_wages(amount)
+
+      // Less than a unit of advance is only the last payment being rounded up.
+      if member.status is not :active and held.work.advance() >= 100 {
+        fail Refusal.advance_after_leaving
+      }
+    }
     :repayment(amount) => {
       if amount > held.owed() { fail Refusal.more_than_owed(held.owed()) }
       held.repay(amount)
@@ -105,4 +142,9 @@ fn Ledger.distribute(edit self, date: time.Date, amount: Money, sold: Sold) {
   }
 
   @receipts.push(divided)
+}
+
+fn Ledger.leave(edit self, date: time.Date, person: Str, terms: Terms) {
+  @members[person] = Member { ..@active_member(person), status: :left(date, terms) }
+  for _, edit product_pool in @pools { product_pool.leave(person, terms) }
 }

@@ -118,3 +118,37 @@ test "a sale that can't be divided is refused" {
   expect books.refusal(:sale(9, bundle([("Game", 0), ("Cellar", 0)]))) == :unpriced_bundle
   expect books.refusal(:sale(9, bundle([]))) == :unpriced_bundle
 }
+
+const half_of_work = Terms { work: 50, cash: 100, equipment: 0 }
+
+test "someone who leaves keeps the agreed part of each stake, in every product" {
+  var books = team([
+    :post("Ann", "Game", :work(10)),
+    :post("Ann", "Game", :cash(100)),
+    :post("Ann", "Game", :equipment(900)),
+    :post("Ann", "Game", :expense(60)),
+    :post("Ann", "Cellar", :work(1)),
+    :post("Bo", "Game", :work(4)),
+    :leave("Ann", half_of_work),
+  ])
+  expect (books.points("Ann", "Game"), books.points("Ann", "Cellar")) == (300, 20)
+  expect books.sell(100, :alone("Game")) == ["Game Ann 60+30", "Game Bo 0+10"]
+}
+
+test "wages paid after someone leaves still cancel their stake" {
+  var books = team([:post("Bo", "Game", :work(4.02)), :leave("Bo", half_of_work)])
+  books.record(today, :post("Bo", "Game", :wages(60)))
+  expect books.points("Bo", "Game") == 20.25
+  expect books.refusal(:post("Bo", "Game", :wages(42))) == :advance_after_leaving
+  books.record(today, :post("Bo", "Game", :wages(41)))
+  expect books.points("Bo", "Game") == 0
+}
+
+test "someone who has left earns no more, but can still hand in an expense" {
+  books = team([:leave("Ann", half_of_work)])
+  posting: Posting = each(:work(1), :cash(1), :equipment(1))
+  expect books.refusal(:post("Ann", "Game", posting)) == :departed("Ann")
+  expect books.refusal(:rate("Ann", 1)) == :departed("Ann")
+  expect books.refusal(:leave("Ann", half_of_work)) == :departed("Ann")
+  expect books.refusal(:post("Ann", "Game", :expense(1))) is none
+}

@@ -1,6 +1,7 @@
 // Everyone's holdings in one product, which is the base game or an expansion.
 must only panic explicitly
 
+import ./events { Terms }
 import ./holding { Holding }
 import ./units { Money }
 import ./waterfall { Claimant, Payout }
@@ -18,6 +19,15 @@ pub fn Pool.update<E>(edit self, person: Str, change: fn(edit Holding) fails E) 
   var changed = @holding(person)
   change(edit changed)
   @holdings[person] = changed
+}
+
+pub fn Pool.leave(edit self, person: Str, terms: Terms) {
+  claim @holding(person).follows_terms((old self).holding(person), terms)
+  claim every other: Text {
+    other == person or identical(@holding(other), (old self).holding(other))
+  }
+
+  if edit @holdings.get(person) is some(held) { held.leave(terms) }
 }
 
 // Whether `payouts` repays this pool's expenses, and shares the rest of `amount` by its stakes.

@@ -18,6 +18,8 @@ pub type Hours = Decimal(2) where it >= 0
 // How many points each currency unit that's risked earns.
 pub type Multiplier = Decimal(2) where it >= 0
 
+pub type Percent = Int where 0 <= it <= 100
+
 // A result didn't fit in 64 bits.
 pub data TooLarge {}
 

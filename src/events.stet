@@ -10,6 +10,7 @@ pub type Event =
   | post(person: Text, product: Text, posting: Posting)
   | sale(amount: Money, sold: Sold)
   | leave(person: Text, terms: Terms)
+  | buyout(person: Text, deal: Buyout)
 
 // The three things that earn a stake.
 pub type Risk = work | cash | equipment
@@ -28,8 +29,13 @@ pub type Sold = alone(product: Text) | bundle(List<BundleItem>)
 // `price` is the product's list price. Only the ratios between a bundle's prices matter.
 pub data BundleItem { product: Text, price: Money }
 
-// How much of each kind of stake someone keeps when they leave. They forfeit the rest.
+// How much of each kind of stake someone keeps when they leave. They forfeit the rest. A stake that
+// they bought counts as cash.
 pub data Terms { work: Percent, cash: Percent, equipment: Percent }
+
+// The price is paid outside the receipts. It buys all of someone's stakes, and settles their unpaid
+// work. The stakes pass to the buyer, or are retired if there's none.
+pub data Buyout { price: Money, buyer: Text? = none }
 
 pub type Refusal =
   | backdated(latest: time.Date)
@@ -38,6 +44,7 @@ pub type Refusal =
   | name_taken(Text)
   | departed(person: Text)
   | advance_after_leaving
+  | own_buyer
   | more_than_owed(owed: Money)
   | no_stakes(product: Text)
   | twice_in_bundle(product: Text)
@@ -53,6 +60,7 @@ pub Refusal is Shown {
       :name_taken(name) => "the name {name} is already taken"
       :departed(person) => "{person} is no longer on the team"
       :advance_after_leaving => "this is more than their unpaid work, and they'll do no more"
+      :own_buyer => "nobody can buy themselves out"
       :more_than_owed(owed) => "this repays more than the {owed} that's owed in expenses"
       :no_stakes(product) => "nobody has a stake in {product}, so its income can't be divided"
       :twice_in_bundle(product) => "{product} is in the bundle twice"

@@ -11,12 +11,13 @@ pub type Holding {
   pub readonly work_kept: Percent = 100,
   pub readonly cash_stake: Stake = 0,
   pub readonly equipment_stake: Stake = 0,
+  pub readonly bought_stake: Stake = 0,
   pub readonly spent: Money = 0,  // on expenses
   pub readonly repaid: Money = 0,
 }
   // Nobody is repaid more than they spent.
   claim @repaid <= @spent
-  claim @work.stake + @cash_stake + @equipment_stake <= Int.max_value()
+  claim @work.stake + @cash_stake + @equipment_stake + @bought_stake <= Int.max_value()
 
 pub fn Holding.new() -> Holding { Holding {} }
 
@@ -24,9 +25,9 @@ pub fn Holding.work_stake(self) -> Stake { percent_of(@work.stake, @work_kept) }
 
 pub fn Holding.stake(self) -> Stake {
   // Once all the work is paid for, none of the stake comes from it.
-  claim if @work.paid >= @work.logged { result == @cash_stake + @equipment_stake }
+  claim if @work.paid >= @work.logged { result == @cash_stake + @equipment_stake + @bought_stake }
 
-  @work_stake() + @cash_stake + @equipment_stake
+  @work_stake() + @cash_stake + @equipment_stake + @bought_stake
 }
 
 // Expenses that haven't been repaid yet.
@@ -70,6 +71,7 @@ pub spec fn Holding.follows_terms(self, before: Holding, terms: Terms) -> Bool {
   @work_stake() == before.work.stake * terms.work / 100
     and @cash_stake == before.cash_stake * terms.cash / 100
     and @equipment_stake == before.equipment_stake * terms.equipment / 100
+    and @bought_stake == before.bought_stake * terms.cash / 100
     and @owed() == before.owed()
 }
 
@@ -79,10 +81,16 @@ pub fn Holding.leave(edit self, terms: Terms) {
   @work_kept = terms.work
   @cash_stake = percent_of(@cash_stake, terms.cash)
   @equipment_stake = percent_of(@equipment_stake, terms.equipment)
+  @bought_stake = percent_of(@bought_stake, terms.cash)
+}
+
+pub fn Holding.buy(edit self, stake: Stake) {
+  @check_room_for(stake)
+  @bought_stake += stake
 }
 
 fn Holding.check_room_for(self, more_stake: Int) {
-  _ = storable(i128(more_stake) + @work.stake + @cash_stake + @equipment_stake)
+  _ = storable(i128(more_stake) + @work.stake + @cash_stake + @equipment_stake + @bought_stake)
 }
 
 fn stake_for(risked: Money, multiplier: Multiplier) -> Stake {

@@ -2,7 +2,7 @@
 must only panic explicitly
 
 import time
-import ./events { Event, Posting, Refusal, Sold, Terms }
+import ./events { Buyout, Event, Posting, Refusal, Sold, Terms }
 import ./holding { Holding }
 import ./pool { Pool }
 import ./receipt { Receipt }
@@ -10,7 +10,7 @@ import ./units { Money, Multiplier, TooLarge, storable }
 
 pub data Member { hourly_rate: Money, status: Status = :active }
 
-pub type Status = active | left(time.Date, Terms)
+pub type Status = active | left(time.Date, Terms) | bought_out(time.Date, Buyout)
 
 data Multipliers { work: Multiplier = 1, cash: Multiplier = 1, equipment: Multiplier = 1 }
 
@@ -57,6 +57,11 @@ pub fn Ledger.record(edit self, date: time.Date, event: Event) fails Refusal {
     }
   }
 
+  // A buyout leaves the seller with no stake in anything.
+  claim if succeeds and event is :buyout(person, _) {
+    every _, after in @pools { after.holding(person).stake() == 0 }
+  }
+
   if @date is some(latest) and date < latest { fail :backdated(latest) }
   @apply(date, event) catch TooLarge(_) { fail :too_large }
   @date = date
@@ -82,6 +87,7 @@ fn Ledger.apply(edit self, date: time.Date, event: Event) {
     :post(person, product, posting) => @post(person, product, posting)
     :sale(amount, sold) => @distribute(date, amount, sold)
     :leave(person, terms) => @leave(date, person, terms)
+    :buyout(person, deal) => @buy_out(date, person, deal)
   }
 }
 
@@ -97,10 +103,11 @@ fn Ledger.active_member(self, person: Str) -> Member {
 
 // Only someone on the team can earn a stake, but debts to anyone can be recorded and paid.
 table may_post(status: Status, posting: Posting) -> Bool {
-  :active     | _                                     => true
-  _           | :work(_) or :cash(_) or :equipment(_) => false
-  _           | :expense(_) or :repayment(_)          => true
-  :left(_, _) | :wages(_)                             => true
+  :active           | _                                     => true
+  _                 | :work(_) or :cash(_) or :equipment(_) => false
+  _                 | :expense(_) or :repayment(_)          => true
+  :left(_, _)       | :wages(_)                             => true
+  :bought_out(_, _) | :wages(_)                             => false  // The price settled their work.
 }
 
 fn Ledger.post(edit self, person: Str, product: Str, posting: Posting) {
@@ -147,4 +154,17 @@ fn Ledger.distribute(edit self, date: time.Date, amount: Money, sold: Sold) {
 fn Ledger.leave(edit self, date: time.Date, person: Str, terms: Terms) {
   @members[person] = Member { ..@active_member(person), status: :left(date, terms) }
   for _, edit product_pool in @pools { product_pool.leave(person, terms) }
+}
+
+fn Ledger.buy_out(edit self, date: time.Date, person: Str, deal: Buyout) {
+  seller = @member(person)
+  if seller.status is :bought_out(_, _) { fail Refusal.departed(person) }
+  if deal.buyer == person { fail Refusal.own_buyer }
+  if deal.buyer is some(buyer) { _ = @active_member(buyer) }
+
+  // This works on a copy, since any of the pools may find the buyer's new stake too large.
+  var pools = @pools
+  for _, edit product_pool in pools { product_pool.buy_out(person, deal.buyer) }
+  @pools = pools
+  @members[person] = Member { ..seller, status: :bought_out(date, deal) }
 }

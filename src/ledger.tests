@@ -152,3 +152,45 @@ test "someone who has left earns no more, but can still hand in an expense" {
   expect books.refusal(:leave("Ann", half_of_work)) == :departed("Ann")
   expect books.refusal(:post("Ann", "Game", :expense(1))) is none
 }
+
+test "a stake that the team buys is retired, but the seller's expenses are still repaid" {
+  var books = team([
+    :post("Ann", "Game", :work(10)),
+    :post("Ann", "Game", :cash(10)),
+    :post("Ann", "Game", :expense(30)),
+    :post("Bo", "Game", :work(1)),
+    :buyout("Ann", Buyout { price: 500 }),
+  ])
+  expect books.points("Bo", "Game") == 25
+  expect books.sell(100, :alone("Game")) == ["Game Ann 30+0", "Game Bo 0+70"]
+  expect books.refusal(:post("Ann", "Game", :wages(1))) == :departed("Ann")
+  expect books.refusal(:buyout("Ann", Buyout { price: 1 })) == :departed("Ann")
+}
+
+test "a member can buy what a leaver kept, and it then counts as their cash" {
+  var books = team([
+    :post("Ann", "Cellar", :work(10)),
+    :leave("Ann", half_of_work),
+    :buyout("Ann", Buyout { price: 500, buyer: "Bo" }),
+  ])
+  expect (books.points("Bo", "Game"), books.points("Bo", "Cellar")) == (0, 200)
+  books.record(today, :leave("Bo", Terms { work: 0, cash: 75, equipment: 0 }))
+  expect books.points("Bo", "Cellar") == 150
+}
+
+test "the buyer has to be someone else who's on the team" {
+  books = team([:leave("Bo", half_of_work)])
+  expect books.refusal(:buyout("Ann", Buyout { price: 1, buyer: "Ann" })) == :own_buyer
+  expect books.refusal(:buyout("Ann", Buyout { price: 1, buyer: "Bo" })) == :departed("Bo")
+  expect books.refusal(:buyout("Ann", Buyout { price: 1, buyer: "Cy" })) == :unknown_person("Cy")
+}
+
+test "a buyout that's too large in one product changes none" {
+  var books = team([
+    :post("Ann", "Game", :cash(1)),
+    :post("Ann", "Cellar", :cash(1)),
+    :post("Bo", "Cellar", :cash(Int.max_value() / 10_000)),
+  ])
+  expect books.record(today, :buyout("Ann", Buyout { price: 1, buyer: "Bo" })) fails :too_large
+  expect books.points("Ann", "Game") == 1
+}

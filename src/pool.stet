@@ -30,6 +30,21 @@ pub fn Pool.leave(edit self, person: Str, terms: Terms) {
   if edit @holdings.get(person) is some(held) { held.leave(terms) }
 }
 
+pub fn Pool.buy_out(edit self, seller: Str, buyer: Text?) {
+  proved require buyer != seller
+
+  claim if succeeds { @holding(seller).stake() == 0 }
+
+  // The buyer gains just what the seller had.
+  claim if succeeds and buyer is some(name) {
+    @holding(name).stake() == (old self).holding(name).stake() + (old self).holding(seller).stake()
+  }
+
+  stake = @holding(seller).stake()
+  if buyer is some(name) and stake > 0 { @update(name, held => held.buy(stake)) }
+  @leave(seller, Terms { work: 0, cash: 0, equipment: 0 })
+}
+
 // Whether `payouts` repays this pool's expenses, and shares the rest of `amount` by its stakes.
 pub spec fn Pool.is_divided_fairly(self, amount: Int, payouts: [Payout]) -> Bool {
   holders = @holdings.entry_list()

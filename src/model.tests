@@ -1,0 +1,245 @@
+// Compares the ledger with a slow model, which keeps no balances. It works every figure out afresh
+// from the steps that were accepted, and calls none of the library's code.
+import time
+import ./events { BundleItem, Buyout, Event, Posting, Risk, Terms }
+import ./ledger { Ledger }
+import ./units { Hours, Multiplier }
+
+type Person = ann | bo | cy
+type Product = game | cellar
+type Amount = Int where 0 <= it <= 500
+type Kind = work | cash | equipment | expense | wages | repayment
+
+// Hours and multipliers are in hundredths.
+type Step =
+  | rate(Person, Amount)
+  | multiplier(Risk, Amount)
+  | post(Person, Product, Kind, Amount)
+  | sale(Amount, Product)
+  | bundle(amount: Amount, game_price: Amount, cellar_price: Amount)
+  | leave(Person, Terms)
+  | buyout(seller: Person, buyer: Person?)
+
+// Postings come in runs, or most teams would break up before anyone had a stake.
+data Round { postings: List<(Person, Product, Kind, Amount)>, then: Step } where postings.size <= 6
+
+data Paid { person: Text, product: Text, reimbursed: Int, share: Int }
+
+const first_rate = 7
+
+fn posted(steps: [Step], person: Person, product: Product, kind: Kind) -> Int {
+  steps.sum(step => {
+    if step is :post(who, what, how, amount) and (who, what, how) == (person, product, kind) {
+      amount
+    } else {
+      0
+    }
+  })
+}
+
+// The stake that one kind of contribution has earned, before any departure.
+fn earned(steps: [Step], person: Person, product: Product, risk: Risk) -> Int {
+  var rate = first_rate, multiplier = 100, total = 0
+  var wages = if risk == :work { posted(steps, person, product, :wages) * 100 } else { 0 }
+  for step in steps {
+    match step {
+      :rate(who, new_rate) if who == person => rate = new_rate
+      :multiplier(of, new_multiplier) if of == risk => multiplier = new_multiplier
+      :post(who, what, how, amount)
+          if (who, what) == (person, product) and how.name == risk.name => {
+        value = amount * if risk == :work { rate } else { 100 }
+        total += max(value - wages, 0) * multiplier
+        wages = max(wages - value, 0)
+      }
+      else => {}
+    }
+  }
+
+  total
+}
+
+fn is_bought_out(steps: [Step], person: Person) -> Bool {
+  steps.any(step => step is :buyout(seller, _) and seller == person)
+}
+
+fn is_active(steps: [Step], person: Person) -> Bool {
+  not is_bought_out(steps, person)
+    and not steps.any(step => step is :leave(who, _) and who == person)
+}
+
+fn stake(steps: [Step], person: Person, product: Product) -> Int {
+  if is_bought_out(steps, person) { return 0 }
+
+  var kept = Terms { work: 100, cash: 100, equipment: 100 }, bought = 0
+  for at, step in steps {
+    if step is :leave(who, terms) and who == person { kept = terms }
+    if step is :buyout(seller, buyer) and buyer == person {
+      bought += stake(steps[..at], seller, product)
+    }
+  }
+
+  earned(steps, person, product, :work) * kept.work / 100
+    + earned(steps, person, product, :cash) * kept.cash / 100
+    + earned(steps, person, product, :equipment) * kept.equipment / 100
+    + bought * kept.cash / 100
+}
+
+// Rounds every part down, and then hands out the odd units one at a time.
+fn apportion(amount: Int, weights: [Int]) -> List<Int>? {
+  whole = weights.sum()
+  if whole == 0 {
+    return if amount == 0 { weights.map(_ => 0) } else { none }
+  }
+
+  var parts = weights.map(weight => amount * weight / whole)
+  while parts.sum() < amount {
+    shortfalls = List.filled_by(parts.size, i => amount * weights[i] - parts[i] * whole)
+    parts[try shortfalls.find(try shortfalls.max())] += 1
+  }
+
+  parts
+}
+
+type Model { steps: List<Step> = [], paid: List<Paid> = [] }
+
+fn Model.owed(self, person: Person, product: Product) -> Int {
+  own = @paid.filter(paid => paid.person == person.name and paid.product == product.name)
+  posted(@steps, person, product, :expense)
+    - posted(@steps, person, product, :repayment)
+    - own.sum(paid => paid.reimbursed)
+}
+
+// People in the order in which they first had anything to do with this product.
+fn Model.holders(self, product: Product) -> List<Person> {
+  var people = List<Person>()
+  for at, step in @steps {
+    if step is :post(who, what, _, _) and what == product { people.push_unique(who) }
+    if step is :buyout(seller, some(buyer)) and stake(@steps[..at], seller, product) > 0 {
+      people.push_unique(buyer)
+    }
+  }
+
+  people
+}
+
+fn Model.divide(self, amount: Int, product: Product) -> List<Paid>? {
+  people = @holders(product)
+  debts = people.map(person => @owed(person, product))
+  repaid = try apportion(min(amount, debts.sum()), debts)
+  shares =
+    try apportion(amount - repaid.sum(), people.map(person => stake(@steps, person, product)))
+  List.filled_by(people.size, i => Paid {
+    person: people[i].name,
+    product: product.name,
+    reimbursed: repaid[i],
+    share: shares[i],
+  })
+}
+
+// Returns whether the step is accepted.
+fn Model.record(edit self, step: Step) -> Bool {
+  is_accepted = match step {
+    :multiplier(_, _) | :post(_, _, :expense, _) => true
+    :post(person, product, :repayment, amount) => amount <= @owed(person, product)
+    :post(person, product, :wages, amount) => {
+      wages = posted(@steps, person, product, :wages) + amount
+      is_active(@steps, person)
+        or (not is_bought_out(@steps, person)
+          and wages <= @work_value(person, product).ceil_div(100))
+    }
+    :rate(person, _) | :leave(person, _) | :post(person, _, _, _) => is_active(@steps, person)
+    :buyout(seller, none) => not is_bought_out(@steps, seller)
+    :buyout(seller, some(buyer)) => {
+      not is_bought_out(@steps, seller) and buyer != seller and is_active(@steps, buyer)
+    }
+    :sale(amount, product) => @pay([(product, amount)])
+    :bundle(_, 0, 0) => false
+    :bundle(amount, game_price, cellar_price) => {
+      parts = apportion(amount, [game_price, cellar_price]) else panic("there's a price")
+      @pay([(:game, parts[0]), (:cellar, parts[1])])
+    }
+  }
+
+  if is_accepted { @steps.push(step) }
+  is_accepted
+}
+
+fn Model.work_value(self, person: Person, product: Product) -> Int {
+  plain = @steps.filter(step => step is :rate(_, _) | :post(_, _, :work, _))
+  earned(plain, person, product, :work) / 100
+}
+
+fn Model.pay(edit self, parts: [(Product, Int)]) -> Bool {
+  var paid = List<Paid>()
+  for (product, amount) in parts { paid += @divide(amount, product) else return false }
+  @paid += paid
+  true
+}
+
+fn event_for(step: Step) -> Event {
+  match step {
+    :rate(person, rate) => :rate(person.name, rate)
+    :multiplier(risk, hundredths) => :multiplier(risk, Multiplier.units(hundredths))
+    :post(person, product, kind, amount) =>
+      :post(person.name, product.name, posting_for(kind, amount))
+    :sale(amount, product) => :sale(amount, :alone(product.name))
+    :bundle(amount, game_price, cellar_price) => {
+      game = BundleItem { product: "game", price: game_price }
+      :sale(amount, :bundle([game, BundleItem { product: "cellar", price: cellar_price }]))
+    }
+    :leave(person, terms) => :leave(person.name, terms)
+    :buyout(seller, buyer) => :buyout(seller.name, Buyout { price: 1, buyer: buyer?.name })
+  }
+}
+
+fn posting_for(kind: Kind, amount: Amount) -> Posting {
+  match kind {
+    :work => :work(Hours.units(amount))
+    :cash => :cash(amount)
+    :equipment => :equipment(amount)
+    :expense => :expense(amount)
+    :wages => :wages(amount)
+    :repayment => :repayment(amount)
+  }
+}
+
+fn accepts(edit books: Ledger, event: Event) -> Bool {
+  books.record(time.Date { year: 2026, month: 1, day: 1 }, event) catch _ { return false }
+  true
+}
+
+fn all_paid(books: Ledger) -> List<Paid> {
+  books.receipts.flat_map(receipt => receipt.portions).flat_map(portion => {
+    portion.payouts.map(payout => Paid {
+      person: payout.person,
+      product: portion.product,
+      reimbursed: payout.reimbursed,
+      share: payout.share,
+    })
+  })
+}
+
+test "the ledger accepts, counts and pays just what the model does" (rounds: List<Round>) {
+  var books = Ledger(), model = Model {}
+  for product in Product.all { expect accepts(edit books, :product(product.name)) }
+  for person in Person.all { expect accepts(edit books, :join(person.name, first_rate)) }
+
+  for round in rounds {
+    postings = round.postings.map(
+      ((person, product, kind, amount)) => Step.post(person, product, kind, amount)
+    )
+    for step in postings + [round.then] {
+      expect accepts(edit books, event_for(step)) == model.record(step)
+    }
+
+    for product in Product.all {
+      for person in Person.all {
+        held = books.pools[product.name].holding(person.name)
+        expect held.stake() == stake(model.steps, person, product)
+        expect held.owed() == model.owed(person, product)
+      }
+    }
+  }
+
+  expect all_paid(books) == model.paid
+}

@@ -14,12 +14,15 @@ pub type Status = active | left(time.Date, Terms) | bought_out(time.Date, Buyout
 
 data Multipliers { work: Multiplier = 1, cash: Multiplier = 1, equipment: Multiplier = 1 }
 
+pub data MonthEnd { month: time.YearMonth, pools: Map<Text, Pool> }
+
 pub type Ledger {
   pub readonly date: time.Date? = none,  // of the latest event
   pub readonly members: Map<Text, Member> = Map(),
   pub readonly pools: Map<Text, Pool> = Map(),  // by product
   pub readonly receipts: List<Receipt> = [],    // oldest first
   multipliers: Multipliers = Multipliers {},
+  closed_months: List<MonthEnd> = [],
 }
   // Nothing changes money that has already been distributed.
   claim every method { (old @receipts).is_prefix_of(@receipts) }
@@ -63,8 +66,20 @@ pub fn Ledger.record(edit self, date: time.Date, event: Event) fails Refusal {
   }
 
   if @date is some(latest) and date < latest { fail :backdated(latest) }
+
+  closed = if @date?.year_month() == date.year_month() { none } else { @latest_month() }
   @apply(date, event) catch TooLarge(_) { fail :too_large }
+  if closed is some(end) { @closed_months.push(end) }
   @date = date
+}
+
+// How things stood at the end of each month that has any events, including the latest one so far.
+pub fn Ledger.months(self) -> List<MonthEnd> {
+  if @latest_month() is some(latest) { @closed_months + [latest] } else { [] }
+}
+
+fn Ledger.latest_month(self) -> MonthEnd? {
+  MonthEnd { month: (try @date).year_month(), pools: @pools }
 }
 
 fn Ledger.apply(edit self, date: time.Date, event: Event) {

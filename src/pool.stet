@@ -14,6 +14,8 @@ pub fn Pool.new() -> Pool { Pool {} }
 // Someone who has put nothing into this product has an empty holding.
 pub fn Pool.holding(self, person: Str) -> Holding { @holdings.get(person) else Holding() }
 
+pub fn Pool.all_stakes(self) -> i128 { @holdings.map((_, held) => i128(held.stake())).sum() }
+
 // Changes one person's holding, or nothing at all if `change` fails.
 pub fn Pool.update<E>(edit self, person: Str, change: fn(edit Holding) fails E) {
   var changed = @holding(person)

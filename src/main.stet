@@ -6,26 +6,44 @@ import time
 import ./journal
 import ./ledger { Ledger }
 import ./report
+import ./statement
 
 // Shares a game's income among the people who risked work, cash and equipment on it.
 data Options { command: Command }
 
 type Command =
-  | receipts(journal: cli.FileOrDash, ReceiptOptions)  // show who gets what from each receipt
+  | receipts(journal: cli.FileOrDash, ReceiptOptions)      // show how each receipt is divided
+  | statements(journal: cli.FileOrDash, StatementOptions)  // show stakes, dilution and payments
 
 data ReceiptOptions {
   as_of: time.Date?,  // leave out what happened after this day
 }
 
+data StatementOptions {
+  as_of: time.Date?,  // leave out what happened after this day
+  person: Text?,      // show only this person's statement
+}
+
 Options is cli.Cli { command as "COMMAND" }
 ReceiptOptions is cli.Cli { as_of as "--as-of DATE" }
+StatementOptions is cli.Cli { as_of as "--as-of DATE", person as "--person NAME" }
 
 data NotUtf8 {}
+data NoStatement { person: Text }
 
 fn run(command: Command) -> Text {
   match command {
     :receipts(file, options) => {
       read_books(file, options.as_of).receipts.map(report.receipt_text).join("\n")
+    }
+    :statements(file, options) => {
+      var drawn = statement.for_everyone(read_books(file, options.as_of))
+      if options.person is some(name) {
+        drawn.retain(each => each.person == name)
+        if drawn.is_empty() { fail NoStatement { person: name } }
+      }
+
+      drawn.map(report.statement_text).join("\n{"-".repeat(80)}\n\n")
     }
   }
 }
@@ -46,6 +64,7 @@ fn main() -> u8 {
     return match failure {
       journal.BadLine(bad) => complain(1, "{bad}")
       NotUtf8(_) => complain(1, "the journal isn't UTF-8 text")
+      NoStatement(missing) => complain(2, "{missing.person} hasn't joined")
       io.Error(e) => complain(2, "{e}")
     }
   }

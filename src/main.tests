@@ -37,6 +37,64 @@ test "the example's receipts" with scenarios {
   })
 }
 
+test "the statement of someone who left" with scenarios {
+  stdout = """
+    Statement for Cy
+    Left on 2026-03-15, keeping 50% of work, 100% of cash and 100% of equipment.
+
+    Hollow: 8.49%, a stake of 3,000 of 35,350 points
+      Points: 1,800 from work, 1,200 from equipment
+      Work: worth 1,800, with 0 paid in wages and 1,800 unpaid
+
+      Month    Stake  All stakes  Gained  Dilution    Held
+      2026-01  4,800      19,800  24.24%     0.00%  24.24%
+      2026-02  4,800      33,950   0.00%    10.10%  14.14%
+      2026-03  3,000      35,350  -4.81%     0.84%   8.49%
+
+      Receipt     Income  Profit   Held  Reimbursed  Share  Paid
+      2026-04-30  10,000   9,400  8.49%           0    798   798
+      2026-06-30   3,000   3,000  8.49%           0    254   254
+
+    Paid from receipts: 1,052
+
+    """
+  with_example(() => {
+    expect run_command("statements hollow --person Cy") == CommandResult { stdout }
+  })
+}
+
+test "the statements of those who stayed or were bought out" with scenarios {
+  with_example(() => {
+    printed = run_command("statements hollow").stdout
+    lines = printed.lines()
+    expect lines.filter_map(line => line.strip_prefix("Paid from receipts: "))
+      == ["6,974", "4,910", "1,052", "1,064"]
+    expect lines.has("  Expenses: 600 spent, 0 still owed")
+    expect lines.has("  Points: 6,750 from work, 4,000 from cash, 4,000 bought")
+    expect lines.has("Bought out by Bo on 2026-05-04, for 1,500.")
+    expect lines.has(
+      "  Work: worth 3,000, with 1,000 paid in wages and 2,000 settled by the buyout"
+    )
+  })
+}
+
+test "a statement shows an advance, and fractions of a unit" with scenarios {
+  entries = ["product Game", "join Bo 25", "work Bo Game 1.5", "wages Bo Game 100"]
+  input = entries.map(entry => "2026-01-01 {entry}").join("\n")
+  with_example(() => {
+    printed = run_command("statements -", input: input).stdout
+    expect printed.contains("Game: 0.00%, a stake of 0 of 0 points\n")
+    expect printed.contains("worth 37.50, with 100 paid in wages and 62.50 of it in advance\n")
+  })
+}
+
+test "there's no statement for someone who hasn't joined yet" with scenarios {
+  with_example(() => {
+    expect run_command("statements hollow --person Dee --as-of 2026-01-31")
+      == CommandResult { exit_code: 2, stderr: "revshare: Dee hasn't joined\n" }
+  })
+}
+
 test "a journal that can't be used prints only a complaint" with scenarios {
   with_example(() => {
     expect run_command("receipts -", input: "2026-01-01 sale 5 Hollow") == CommandResult {

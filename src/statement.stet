@@ -21,6 +21,7 @@ pub data Position {
 pub data Payment {
   date: time.Date,
   income: Money,           // the product's portion of the receipt
+  profit: Money,           // what was left of that after everyone's expenses
   percentage: Percentage,  // of the product's stakes, at the time
   reimbursed: Money,
   share: Money,
@@ -55,6 +56,7 @@ fn payment(received: Receipt, person: Str, product: Str) -> Payment? {
   Payment {
     date: received.date,
     income: portion.amount,
+    profit: portion.payouts.sum(each => each.share),
     percentage: percentage(payout.stake, portion.payouts.sum(each => i128(each.stake))),
     reimbursed: payout.reimbursed,
     share: payout.share,

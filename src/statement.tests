@@ -26,7 +26,7 @@ test "a payment keeps the percentage that it was made at" {
   ann = statements_after([:sale(120, :alone("Game")), :post("Bo", "Game", :work(2))])[0]
   expect ann.positions[0].percentage == 50
   expect ann.positions[0].payments
-    == [Payment { date: today, income: 120, percentage: 75, reimbursed: 0, share: 75 }]
+    == [Payment { date: today, income: 120, profit: 100, percentage: 75, reimbursed: 0, share: 75 }]
 }
 
 test "the statements add up to the receipts" (alone: Money, bundled: Money, price: Money) {

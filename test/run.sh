@@ -22,3 +22,6 @@ expect_all_paid() {
 
 "$PROGRAM" receipts journal > out
 expect_all_paid ' P[0-9]'
+
+"$PROGRAM" statements journal > out
+expect_all_paid '^Paid from receipts'

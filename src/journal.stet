@@ -68,8 +68,8 @@ pub fn parse_line(line: Str) -> (time.Date, Event)? fails Problem {
 
 fn parse_event(keyword: Keyword, words: [Str]) -> Event fails Problem {
   match (keyword, words) {
-    (:product, [name]) => :product(name)
-    (:join, [person, rate]) => :join(person, money(rate))
+    (:product, [name]) => :product(new_name(name))
+    (:join, [person, rate]) => :join(new_name(person), money(rate))
     (:rate, [person, rate]) => :rate(person, money(rate))
     (:multiplier, [kind, number]) => :multiplier(risk(kind), Multiplier.units(hundredths(number)))
     (:work, [person, product, hours]) =>
@@ -88,6 +88,12 @@ fn parse_event(keyword: Keyword, words: [Str]) -> Event fails Problem {
       :buyout(person, Buyout { price: money(price), buyer })
     else => fail :wrong_form(keyword)
   }
+}
+
+// Names are printed in reports, where a control character could redraw the figures.
+fn new_name(word: Str) -> Text fails Problem {
+  if word.chars.any(c => c.is_unsafe_to_print()) { fail :wrong_word("a printable name", word) }
+  word
 }
 
 fn money(word: Str) -> Money fails Problem {

@@ -36,6 +36,8 @@ test "a word that doesn't fit is refused" {
   words = each(
     "",
     "gift Ann 5",
+    "join \u{1b}[2JAnn 5",
+    "product \u{202e}Game",
     "sale -5 Game",
     "sale 5.50 Game",
     "sale 1,000 Game",

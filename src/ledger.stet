@@ -40,6 +40,14 @@ pub fn Ledger.record(edit self, date: time.Date, event: Event) fails Refusal {
     }
   }
 
+  // Wages are set in full against that person's work on that product.
+  claim if succeeds and event is :post(person, product, :wages(amount)) {
+    (old @pools).get(product) is some(before)
+      and @pools.get(product) is some(after)
+      and after.holding(person).work.paid == before.holding(person).work.paid + amount * 100
+      and after.holding(person).work.logged == before.holding(person).work.logged
+  }
+
   // A sale adds one receipt for its whole amount. That goes to just the products that were sold,
   // and each divides its part by its own expenses and stakes, as they stood before the sale.
   claim if succeeds and event is :sale(amount, sold) {
@@ -116,13 +124,14 @@ fn Ledger.active_member(self, person: Str) -> Member {
   member
 }
 
-// Only someone on the team can earn a stake, but debts to anyone can be recorded and paid.
+// Only someone on the team can earn a stake, but debts to anyone can be recorded and paid. A
+// buyout's price settles all wages.
 table may_post(status: Status, posting: Posting) -> Bool {
   :active           | _                                     => true
   _                 | :work(_) or :cash(_) or :equipment(_) => false
   _                 | :expense(_) or :repayment(_)          => true
   :left(_, _)       | :wages(_)                             => true
-  :bought_out(_, _) | :wages(_)                             => false  // The price settled their work.
+  :bought_out(_, _) | :wages(_)                             => false
 }
 
 fn Ledger.post(edit self, person: Str, product: Str, posting: Posting) {

@@ -79,9 +79,25 @@ pub fn Pool.divide(self, amount: Money) -> List<Payout>? {
   waterfall.divide(amount, claimants)
 }
 
+pub spec fn repaid_to(person: Str, payouts: [Payout]) -> Int {
+  payouts.sum(payout => if payout.person == person { payout.reimbursed } else { 0 })
+}
+
 // Records the repayments in what `divide` has just returned.
 pub fn Pool.settle(edit self, payouts: [Payout]) {
-  for payout in payouts {
+  // What's been repaid is no longer owed, and no stake changes.
+  claim every person: Text {
+    @holding(person).owed() == (old self).holding(person).owed() - repaid_to(person, payouts)
+      and @holding(person).stake() == (old self).holding(person).stake()
+  }
+
+  for at, payout in payouts {
+    invariant every person: Text {
+      @holding(person).owed()
+          == (old self).holding(person).owed() - repaid_to(person, payouts[..at])
+        and @holding(person).stake() == (old self).holding(person).stake()
+    }
+
     edit held = @holdings.get(payout.person) else panic("only holders are paid")
     if payout.reimbursed > held.owed() { panic("payouts are only settled once") }
     held.repay(payout.reimbursed)

@@ -18,3 +18,25 @@
 5. Expenses are repaid before anyone takes a share, and nobody is repaid more than they spent.
 6. My share is in proportion to my stake, to within one currency unit.
 7. If I leave I keep what we agreed, and if I'm bought out I take no more shares.
+
+## Other rules
+- Nothing can be backdated. Work that's reported late is dated the day that it's recorded, and shares
+  only in later receipts. Events on one day take effect in the order that they're recorded.
+- Wages pay for the oldest unpaid work first, at the multiplier that it was logged with.
+- Wages beyond the work so far are an advance, which covers that person's next work on that product.
+- A receipt that can't cover a product's expenses repays them in proportion. The rest stays owed.
+- Odd units go to the largest remainders. A tie goes to whoever first had an entry in that product,
+  or to the product that's first in the bundle.
+- Each receipt is rounded by itself, so a small stake can get nothing from many tiny receipts. Record
+  a shop's payouts rather than single copies, or count in cents.
+- No amount can be negative, so a receipt is recorded net of refunds and the shop's fee.
+- Shares of revenue aren't wages, and don't reduce a stake.
+- Someone who has left can't contribute or rejoin under that name, but can be bought out. They can be
+  paid wages up to their unpaid work, rounded up, which cancels the stake that they kept in proportion.
+- What a leaver keeps is rounded down to a ten-thousandth of a point. A stake that they bought is kept
+  on the terms for cash.
+- A buyout settles unpaid work, so no wages can follow it. A buyer has to be on the team.
+- Expenses can still be recorded and repaid after someone leaves or is bought out.
+- Names are matched exactly, including case, and a journal's can't have control characters.
+- An event is refused if it takes one of a person's totals in a product past 64 bits. For a stake,
+  that's about 922 trillion points.

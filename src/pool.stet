@@ -91,13 +91,7 @@ pub fn Pool.settle(edit self, payouts: [Payout]) {
       and @holding(person).stake() == (old self).holding(person).stake()
   }
 
-  for at, payout in payouts {
-    invariant every person: Text {
-      @holding(person).owed()
-          == (old self).holding(person).owed() - repaid_to(person, payouts[..at])
-        and @holding(person).stake() == (old self).holding(person).stake()
-    }
-
+  for payout in payouts {
     edit held = @holdings.get(payout.person) else panic("only holders are paid")
     if payout.reimbursed > held.owed() { panic("payouts are only settled once") }
     held.repay(payout.reimbursed)

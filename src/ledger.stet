@@ -53,6 +53,7 @@ pub fn Ledger.record(edit self, date: time.Date, event: Event) fails Refusal {
   claim if succeeds and event is :sale(amount, sold) {
     @receipts.size == old @receipts.size + 1
       and @receipts.last() is some(added)
+      and added.date == date
       and added.amount == amount
       and added.is_for(sold)
       and every portion in added.portions { portion.is_fair(old @pools) }

@@ -47,18 +47,27 @@ pub fn Pool.buy_out(edit self, seller: Str, buyer: Text?) {
   @leave(seller, Terms { work: 0, cash: 0, equipment: 0 })
 }
 
-// Whether `payouts` repays this pool's expenses, and shares the rest of `amount` by its stakes.
+// Whether `payouts` repays this pool's expenses, in proportion if `amount` can't cover them, and
+// shares the rest by its stakes.
 pub spec fn Pool.is_divided_fairly(self, amount: Int, payouts: [Payout]) -> Bool {
   holders = @holdings.entry_list()
   all_owed = holders.sum(holder => holder.value.owed())
   all_stakes = holders.sum(holder => holder.value.stake())
+  repaying = min(amount, all_owed)
   profit = max(amount - all_owed, 0)
 
   payouts.size == holders.size
-    and payouts.sum(payout => payout.reimbursed) == min(amount, all_owed)
+    and payouts.sum(payout => payout.reimbursed) == repaying
     and every i, payout in payouts {
       payout.person == holders[i].key
+        and payout.stake == holders[i].value.stake()
         and payout.reimbursed <= holders[i].value.owed()
+        and waterfall.is_proportional(
+          payout.reimbursed,
+          repaying,
+          holders[i].value.owed(),
+          all_owed,
+        )
         and waterfall.is_proportional(payout.share, profit, holders[i].value.stake(), all_stakes)
     }
 }

@@ -38,6 +38,13 @@ pub fn divide(amount: Money, claimants: [Claimant]) -> List<Payout>? {
       and every i, payout in payouts { payout.reimbursed <= claimants[i].owed }
   }
 
+  // An amount that can't cover the expenses repays each of them in proportion.
+  claim if result is some(payouts) {
+    every i, payout in payouts {
+      is_proportional(payout.reimbursed, min(amount, all_owed), claimants[i].owed, all_owed)
+    }
+  }
+
   // Each share is within one unit of its exact value, and there's no share without a stake.
   claim if result is some(payouts) {
     every i, payout in payouts {

@@ -33,6 +33,20 @@ pub fn Holding.stake(self) -> Stake {
 // Expenses that haven't been repaid yet.
 pub fn Holding.owed(self) -> Money { @spent - @repaid }
 
+// Whether every stake, and the work behind it, is just as it was in `before`.
+pub spec fn Holding.has_stakes_of(self, before: Holding) -> Bool {
+  identical(@work, before.work)
+    and @work_kept == before.work_kept
+    and @cash_stake == before.cash_stake
+    and @equipment_stake == before.equipment_stake
+    and @bought_stake == before.bought_stake
+}
+
+// Whether this is `before` with `amount` more of its expenses repaid, and nothing else changed.
+pub spec fn Holding.is_repaid(self, before: Holding, amount: Int) -> Bool {
+  @repaid == before.repaid + amount and @spent == before.spent and @has_stakes_of(before)
+}
+
 pub fn Holding.log_work(edit self, value: WorkValue, multiplier: Multiplier) {
   var account = @work
   account.log(value, multiplier)

@@ -6,6 +6,7 @@ import ./events { Buyout, Event, Posting, Refusal, Sold, Terms }
 import ./holding { Holding }
 import ./pool { Pool }
 import ./receipt { Receipt }
+import ./rules { is_settled }
 import ./units { Money, Multiplier, TooLarge, storable }
 
 pub data Member { hourly_rate: Money, status: Status = :active }
@@ -57,6 +58,11 @@ pub fn Ledger.record(edit self, date: time.Date, event: Event) fails Refusal {
       and added.amount == amount
       and added.is_for(sold)
       and every portion in added.portions { portion.is_fair(old @pools) }
+  }
+
+  // What a sale repays comes off what's owed, and it leaves every stake as it was.
+  claim if succeeds and event is :sale(_, _) {
+    @receipts.last() is some(added) and is_settled(old @pools, @pools, added.portions)
   }
 
   claim event is :sale(_, _) or @receipts == old @receipts
@@ -167,8 +173,14 @@ fn post_to(edit held: Holding, posting: Posting, member: Member, multipliers: Mu
 }
 
 fn Ledger.distribute(edit self, date: time.Date, amount: Money, sold: Sold) {
+  claim if succeeds {
+    @receipts.last() is some(added) and is_settled(old @pools, @pools, added.portions)
+  }
+
   divided = receipt.divide(date, amount, sold, @pools)
-  for portion in divided.portions {
+  for at, portion in divided.portions {
+    invariant is_settled(old @pools, @pools, divided.portions[..at])
+
     edit product_pool = @pools.get(portion.product) else panic("a portion comes from a pool")
     product_pool.settle(portion.payouts)
   }
@@ -182,6 +194,10 @@ fn Ledger.leave(edit self, date: time.Date, person: Str, terms: Terms) {
 }
 
 fn Ledger.buy_out(edit self, date: time.Date, person: Str, deal: Buyout) {
+  claim if succeeds {
+    every _, after in @pools { after.holding(person).stake() == 0 }
+  }
+
   seller = @member(person)
   if seller.status is :bought_out(_, _) { fail Refusal.departed(person) }
   if deal.buyer == person { fail Refusal.own_buyer }

@@ -96,8 +96,7 @@ pub spec fn repaid_to(person: Str, payouts: [Payout]) -> Int {
 pub fn Pool.settle(edit self, payouts: [Payout]) {
   // What's been repaid is no longer owed, and no stake changes.
   claim every person: Text {
-    @holding(person).owed() == (old self).holding(person).owed() - repaid_to(person, payouts)
-      and @holding(person).stake() == (old self).holding(person).stake()
+    @holding(person).is_repaid((old self).holding(person), repaid_to(person, payouts))
   }
 
   for payout in payouts {

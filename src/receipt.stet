@@ -29,6 +29,13 @@ pub spec fn Portion.is_fair(self, pools: Map<Text, Pool>) -> Bool {
   pools.get(@product) is some(own) and own.is_divided_fairly(@amount, @payouts)
 }
 
+// What these portions repay of one person's expenses on one product.
+pub spec fn repaid_by(portions: [Portion], person: Str, product: Str) -> Int {
+  portions.sum(portion => {
+    if portion.product == product { pool.repaid_to(person, portion.payouts) } else { 0 }
+  })
+}
+
 // Whether this has a portion for just the products that were sold, in proportion to their prices.
 pub spec fn Receipt.is_for(self, sold: Sold) -> Bool {
   match sold {

@@ -42,6 +42,10 @@ pub spec fn Holding.has_stakes_of(self, before: Holding) -> Bool {
     and @bought_stake == before.bought_stake
 }
 
+pub spec fn Holding.has_expenses_of(self, before: Holding) -> Bool {
+  @spent == before.spent and @repaid == before.repaid
+}
+
 // Whether this is `before` with `amount` more of its expenses repaid, and nothing else changed.
 pub spec fn Holding.is_repaid(self, before: Holding, amount: Int) -> Bool {
   @repaid == before.repaid + amount and @spent == before.spent and @has_stakes_of(before)
@@ -86,7 +90,8 @@ pub spec fn Holding.follows_terms(self, before: Holding, terms: Terms) -> Bool {
     and @cash_stake == before.cash_stake * terms.cash / 100
     and @equipment_stake == before.equipment_stake * terms.equipment / 100
     and @bought_stake == before.bought_stake * terms.cash / 100
-    and @owed() == before.owed()
+    and identical(@work, before.work)
+    and @has_expenses_of(before)
 }
 
 pub fn Holding.leave(edit self, terms: Terms) {
@@ -98,7 +103,20 @@ pub fn Holding.leave(edit self, terms: Terms) {
   @bought_stake = percent_of(@bought_stake, terms.cash)
 }
 
+// Whether this is what `before` comes to when its owner is bought out.
+pub spec fn Holding.is_sold(self, before: Holding) -> Bool {
+  @stake() == 0 and identical(@work, before.work) and @has_expenses_of(before)
+}
+
+// Whether this is `before` with `stake` more that was bought, and nothing else changed.
+pub spec fn Holding.has_bought(self, before: Holding, stake: Int) -> Bool {
+  @stake() == before.stake() + stake
+    and identical(self, Holding { ..before, bought_stake: @bought_stake })
+}
+
 pub fn Holding.buy(edit self, stake: Stake) {
+  claim if succeeds { @has_bought(old self, stake) }
+
   @check_room_for(stake)
   @bought_stake += stake
 }

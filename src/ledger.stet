@@ -6,7 +6,7 @@ import ./events { Buyout, Event, Posting, Refusal, Sold, Terms }
 import ./holding { Holding }
 import ./pool { Pool }
 import ./receipt { Receipt }
-import ./rules { is_settled }
+import ./rules { changes_no_holding, changes_only, is_buyout, is_departure, is_settled }
 import ./units { Money, Multiplier, TooLarge, storable }
 
 pub data Member { hourly_rate: Money, status: Status = :active }
@@ -27,12 +27,24 @@ pub type Ledger {
 }
   // Nothing changes money that has already been distributed.
   claim every method { (old @receipts).is_prefix_of(@receipts) }
+  // No product is ever dropped.
+  claim every method {
+    every product, _ in old @pools { @pools.has(product) }
+  }
 
 pub fn Ledger.new() -> Ledger { Ledger {} }
 
 pub fn Ledger.record(edit self, date: time.Date, event: Event) fails Refusal {
   // An event that's refused changes nothing.
   claim if fails { identical(self, old self) }
+
+  // Agreeing on names, rates and multipliers changes nothing that anyone has already put in.
+  claim if event is :product(_) | :join(_, _) | :rate(_, _) | :multiplier(_, _) {
+    changes_no_holding(old @pools, @pools)
+  }
+
+  // A posting changes nobody else's holding.
+  claim if event is :post(person, product, _) { changes_only(old @pools, @pools, person, product) }
 
   // What's put into one product changes no stake in any other.
   claim if event is :post(_, product, _) {
@@ -68,16 +80,15 @@ pub fn Ledger.record(edit self, date: time.Date, event: Event) fails Refusal {
   claim event is :sale(_, _) or @receipts == old @receipts
 
   // Someone who leaves keeps the agreed part of each stake, and is still owed their expenses.
+  // Nobody else's holding changes.
   claim if succeeds and event is :leave(person, terms) {
-    every product, before in old @pools {
-      @pools.get(product) is some(after)
-        and after.holding(person).follows_terms(before.holding(person), terms)
-    }
+    is_departure(old @pools, @pools, person, terms)
   }
 
-  // A buyout leaves the seller with no stake in anything.
-  claim if succeeds and event is :buyout(person, _) {
-    every _, after in @pools { after.holding(person).stake() == 0 }
+  // A buyout leaves the seller with no stake in anything, but still owed their expenses. A buyer
+  // gains just those stakes, and nobody else's holding changes.
+  claim if succeeds and event is :buyout(person, deal) {
+    is_buyout(old @pools, @pools, person, deal.buyer)
   }
 
   if @date is some(latest) and date < latest { fail :backdated(latest) }
@@ -142,6 +153,8 @@ table may_post(status: Status, posting: Posting) -> Bool {
 }
 
 fn Ledger.post(edit self, person: Str, product: Str, posting: Posting) {
+  claim changes_only(old @pools, @pools, person, product)
+
   member = @member(person)
   if not may_post(member.status, posting) { fail Refusal.departed(person) }
 
@@ -189,14 +202,14 @@ fn Ledger.distribute(edit self, date: time.Date, amount: Money, sold: Sold) {
 }
 
 fn Ledger.leave(edit self, date: time.Date, person: Str, terms: Terms) {
+  claim if succeeds { is_departure(old @pools, @pools, person, terms) }
+
   @members[person] = Member { ..@active_member(person), status: :left(date, terms) }
   for _, edit product_pool in @pools { product_pool.leave(person, terms) }
 }
 
 fn Ledger.buy_out(edit self, date: time.Date, person: Str, deal: Buyout) {
-  claim if succeeds {
-    every _, after in @pools { after.holding(person).stake() == 0 }
-  }
+  claim if succeeds { is_buyout(old @pools, @pools, person, deal.buyer) }
 
   seller = @member(person)
   if seller.status is :bought_out(_, _) { fail Refusal.departed(person) }

@@ -32,15 +32,24 @@ pub fn Pool.leave(edit self, person: Str, terms: Terms) {
   if edit @holdings.get(person) is some(held) { held.leave(terms) }
 }
 
+// Whether the seller has no stake left, any buyer has gained just what the seller had, and nobody
+// else's holding has changed.
+pub spec fn Pool.follows_buyout(self, before: Pool, seller: Str, buyer: Text?) -> Bool {
+  every person: Text {
+    if person == seller {
+      @holding(person).is_sold(before.holding(person))
+    } else if buyer == person {
+      @holding(person).has_bought(before.holding(person), before.holding(seller).stake())
+    } else {
+      identical(@holding(person), before.holding(person))
+    }
+  }
+}
+
 pub fn Pool.buy_out(edit self, seller: Str, buyer: Text?) {
   proved require buyer != seller
 
-  claim if succeeds { @holding(seller).stake() == 0 }
-
-  // The buyer gains just what the seller had.
-  claim if succeeds and buyer is some(name) {
-    @holding(name).stake() == (old self).holding(name).stake() + (old self).holding(seller).stake()
-  }
+  claim if succeeds { @follows_buyout(old self, seller, buyer) }
 
   stake = @holding(seller).stake()
   if buyer is some(name) and stake > 0 { @update(name, held => held.buy(stake)) }

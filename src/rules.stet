@@ -1,5 +1,6 @@
 // What each event may do to the holdings, in the words that the ledger's claims use. None of this
 // runs. It says a second time what the code does, so that one slip can't change both.
+import ./events { Terms }
 import ./holding { Holding }
 import ./pool { Pool }
 import ./receipt { Portion, repaid_by }
@@ -16,5 +17,43 @@ pub spec fn is_settled(before: Pools, after: Pools, portions: [Portion]) -> Bool
   every person: Text, product: Text {
     repaid = repaid_by(portions, person, product)
     holding_in(after, person, product).is_repaid(holding_in(before, person, product), repaid)
+  }
+}
+
+pub spec fn is_unchanged(before: Pools, after: Pools, person: Str, product: Str) -> Bool {
+  identical(holding_in(after, person, product), holding_in(before, person, product))
+}
+
+pub spec fn changes_no_holding(before: Pools, after: Pools) -> Bool {
+  every person: Text, product: Text { is_unchanged(before, after, person, product) }
+}
+
+// Whether no holding has changed, apart from this person's in this product.
+pub spec fn changes_only(before: Pools, after: Pools, person: Str, product: Str) -> Bool {
+  every other_person: Text, other_product: Text {
+    (other_person == person and other_product == product)
+      or is_unchanged(before, after, other_person, other_product)
+  }
+}
+
+// Whether the leaver keeps the agreed part of each stake, and nobody else's holding has changed.
+pub spec fn is_departure(before: Pools, after: Pools, leaver: Str, terms: Terms) -> Bool {
+  every person: Text, product: Text {
+    if person == leaver {
+      holding_in(after, person, product).follows_terms(holding_in(before, person, product), terms)
+    } else {
+      is_unchanged(before, after, person, product)
+    }
+  }
+}
+
+// Whether the buyout has been carried out in every product.
+pub spec fn is_buyout(before: Pools, after: Pools, seller: Str, buyer: Text?) -> Bool {
+  every product: Text {
+    if before.get(product) is some(was) {
+      after.get(product) is some(now) and now.follows_buyout(was, seller, buyer)
+    } else {
+      not after.has(product)
+    }
   }
 }

@@ -2,18 +2,18 @@
 must only panic explicitly
 
 import time
-import ./events { Buyout, Event, Posting, Refusal, Sold, Terms }
+import ./events { Buyout, Event, Posting, Refusal, Risk, Sold, Terms }
 import ./holding { Holding }
 import ./pool { Pool }
 import ./receipt { Receipt }
-import ./rules { changes_no_holding, changes_only, is_buyout, is_departure, is_settled }
+import ./rules
 import ./units { Money, Multiplier, TooLarge, storable }
 
 pub data Member { hourly_rate: Money, status: Status = :active }
 
 pub type Status = active | left(time.Date, Terms) | bought_out(time.Date, Buyout)
 
-data Multipliers { work: Multiplier = 1, cash: Multiplier = 1, equipment: Multiplier = 1 }
+internal data Multipliers { work: Multiplier = 1, cash: Multiplier = 1, equipment: Multiplier = 1 }
 
 pub data MonthEnd { month: time.YearMonth, pools: Map<Text, Pool> }
 
@@ -32,19 +32,42 @@ pub type Ledger {
     every product, _ in old @pools { @pools.has(product) }
   }
 
-pub fn Ledger.new() -> Ledger { Ledger {} }
+pub fn Ledger.new() -> Ledger {
+  claim result.members.is_empty() and result.pools.is_empty() and result.receipts.is_empty()
+  claim every risk: Risk { rules.multiplier_for(risk, result.multipliers) == 1 }
+
+  Ledger {}
+}
 
 pub fn Ledger.record(edit self, date: time.Date, event: Event) fails Refusal {
   // An event that's refused changes nothing.
   claim if fails { identical(self, old self) }
 
+  // Someone's rate and status change only by an event that names them, and as it says.
+  claim if succeeds {
+    every person: Text {
+      rules.updates_member((old @members).get(person), @members.get(person), person, date, event)
+    }
+  }
+
+  // Each multiplier stays as it was last set.
+  claim every risk: Risk {
+    if succeeds and event is :multiplier(changed, multiplier) and changed == risk {
+      rules.multiplier_for(risk, @multipliers) == multiplier
+    } else {
+      rules.multiplier_for(risk, @multipliers) == rules.multiplier_for(risk, old @multipliers)
+    }
+  }
+
   // Agreeing on names, rates and multipliers changes nothing that anyone has already put in.
   claim if event is :product(_) | :join(_, _) | :rate(_, _) | :multiplier(_, _) {
-    changes_no_holding(old @pools, @pools)
+    rules.changes_no_holding(old @pools, @pools)
   }
 
   // A posting changes nobody else's holding.
-  claim if event is :post(person, product, _) { changes_only(old @pools, @pools, person, product) }
+  claim if event is :post(person, product, _) {
+    rules.changes_only(old @pools, @pools, person, product)
+  }
 
   // What's put into one product changes no stake in any other.
   claim if event is :post(_, product, _) {
@@ -74,7 +97,7 @@ pub fn Ledger.record(edit self, date: time.Date, event: Event) fails Refusal {
 
   // What a sale repays comes off what's owed, and it leaves every stake as it was.
   claim if succeeds and event is :sale(_, _) {
-    @receipts.last() is some(added) and is_settled(old @pools, @pools, added.portions)
+    @receipts.last() is some(added) and rules.is_settled(old @pools, @pools, added.portions)
   }
 
   claim event is :sale(_, _) or @receipts == old @receipts
@@ -82,13 +105,13 @@ pub fn Ledger.record(edit self, date: time.Date, event: Event) fails Refusal {
   // Someone who leaves keeps the agreed part of each stake, and is still owed their expenses.
   // Nobody else's holding changes.
   claim if succeeds and event is :leave(person, terms) {
-    is_departure(old @pools, @pools, person, terms)
+    rules.is_departure(old @pools, @pools, person, terms)
   }
 
   // A buyout leaves the seller with no stake in anything, but still owed their expenses. A buyer
   // gains just those stakes, and nobody else's holding changes.
   claim if succeeds and event is :buyout(person, deal) {
-    is_buyout(old @pools, @pools, person, deal.buyer)
+    rules.is_buyout(old @pools, @pools, person, deal.buyer)
   }
 
   if @date is some(latest) and date < latest { fail :backdated(latest) }
@@ -153,7 +176,7 @@ table may_post(status: Status, posting: Posting) -> Bool {
 }
 
 fn Ledger.post(edit self, person: Str, product: Str, posting: Posting) {
-  claim changes_only(old @pools, @pools, person, product)
+  claim rules.changes_only(old @pools, @pools, person, product)
 
   member = @member(person)
   if not may_post(member.status, posting) { fail Refusal.departed(person) }
@@ -187,12 +210,12 @@ fn post_to(edit held: Holding, posting: Posting, member: Member, multipliers: Mu
 
 fn Ledger.distribute(edit self, date: time.Date, amount: Money, sold: Sold) {
   claim if succeeds {
-    @receipts.last() is some(added) and is_settled(old @pools, @pools, added.portions)
+    @receipts.last() is some(added) and rules.is_settled(old @pools, @pools, added.portions)
   }
 
   divided = receipt.divide(date, amount, sold, @pools)
   for at, portion in divided.portions {
-    invariant is_settled(old @pools, @pools, divided.portions[..at])
+    invariant rules.is_settled(old @pools, @pools, divided.portions[..at])
 
     edit product_pool = @pools.get(portion.product) else panic("a portion comes from a pool")
     product_pool.settle(portion.payouts)
@@ -202,14 +225,14 @@ fn Ledger.distribute(edit self, date: time.Date, amount: Money, sold: Sold) {
 }
 
 fn Ledger.leave(edit self, date: time.Date, person: Str, terms: Terms) {
-  claim if succeeds { is_departure(old @pools, @pools, person, terms) }
+  claim if succeeds { rules.is_departure(old @pools, @pools, person, terms) }
 
   @members[person] = Member { ..@active_member(person), status: :left(date, terms) }
   for _, edit product_pool in @pools { product_pool.leave(person, terms) }
 }
 
 fn Ledger.buy_out(edit self, date: time.Date, person: Str, deal: Buyout) {
-  claim if succeeds { is_buyout(old @pools, @pools, person, deal.buyer) }
+  claim if succeeds { rules.is_buyout(old @pools, @pools, person, deal.buyer) }
 
   seller = @member(person)
   if seller.status is :bought_out(_, _) { fail Refusal.departed(person) }

@@ -1,9 +1,12 @@
 // What each event may do to the holdings, in the words that the ledger's claims use. None of this
 // runs. It says a second time what the code does, so that one slip can't change both.
-import ./events { Terms }
+import time
+import ./events { Event, Posting, Risk, Terms }
 import ./holding { Holding }
+import ./ledger { Member, Multipliers }
 import ./pool { Pool }
 import ./receipt { Portion, repaid_by }
+import ./units { Multiplier }
 
 pub type Pools = Map<Text, Pool>  // by product
 
@@ -55,5 +58,37 @@ pub spec fn is_buyout(before: Pools, after: Pools, seller: Str, buyer: Text?) ->
     } else {
       not after.has(product)
     }
+  }
+}
+
+pub spec fn multiplier_for(risk: Risk, multipliers: Multipliers) -> Multiplier {
+  match risk {
+    :work => multipliers.work
+    :cash => multipliers.cash
+    :equipment => multipliers.equipment
+  }
+}
+
+// Whether `after` is what an event that's accepted makes of one person's rate and status. Each is
+// none if they haven't joined.
+pub spec fn updates_member(
+  before: Member?,
+  after: Member?,
+  person: Str,
+  date: time.Date,
+  event: Event,
+) -> Bool {
+  match event {
+    :join(who, hourly_rate) if who == person => before is none and after == Member { hourly_rate }
+    :rate(who, hourly_rate) if who == person => {
+      before is some(was) and after == Member { ..was, hourly_rate }
+    }
+    :leave(who, terms) if who == person => {
+      before is some(was) and after == Member { ..was, status: :left(date, terms) }
+    }
+    :buyout(who, deal) if who == person => {
+      before is some(was) and after == Member { ..was, status: :bought_out(date, deal) }
+    }
+    else => after == before
   }
 }

@@ -1,7 +1,7 @@
 // What one person has put into one product.
 must only panic explicitly
 
-import ./events { Terms }
+import ./events { Risk, Terms }
 import ./units { Money, Multiplier, Percent, Stake, WorkValue, storable }
 import ./work { WorkAccount }
 
@@ -40,6 +40,15 @@ pub spec fn Holding.has_stakes_of(self, before: Holding) -> Bool {
     and @cash_stake == before.cash_stake
     and @equipment_stake == before.equipment_stake
     and @bought_stake == before.bought_stake
+}
+
+// Whether nothing has changed since `before`, apart from one kind of contribution.
+pub spec fn Holding.differs_only_in(self, risk: Risk, before: Holding) -> Bool {
+  match risk {
+    :work => identical(self, Holding { ..before, work: @work })
+    :cash => identical(self, Holding { ..before, cash_stake: @cash_stake })
+    :equipment => identical(self, Holding { ..before, equipment_stake: @equipment_stake })
+  }
 }
 
 pub spec fn Holding.has_expenses_of(self, before: Holding) -> Bool {

@@ -27,6 +27,10 @@ pub type Ledger {
 }
   // Nothing changes money that has already been distributed.
   claim every method { (old @receipts).is_prefix_of(@receipts) }
+  // Work counts in full for anyone who hasn't gone.
+  claim every person: Text, product: Text {
+    rules.has_gone(@members, person) or rules.holding_in(@pools, person, product).work_kept == 100
+  }
   // No product is ever dropped.
   claim every method {
     every product, _ in old @pools { @pools.has(product) }
@@ -76,12 +80,10 @@ pub fn Ledger.record(edit self, date: time.Date, event: Event) fails Refusal {
     }
   }
 
-  // Wages are set in full against that person's work on that product.
-  claim if succeeds and event is :post(person, product, :wages(amount)) {
-    (old @pools).get(product) is some(before)
-      and @pools.get(product) is some(after)
-      and after.holding(person).work.paid == before.holding(person).work.paid + amount * 100
-      and after.holding(person).work.logged == before.holding(person).work.logged
+  // Work, cash and equipment earn their value times the multiplier that's in force, and an expense
+  // earns nothing. Wages are set in full against that person's work on that product.
+  claim if succeeds and event is :post(person, product, posting) {
+    (old self).is_posted_in(@pools, person, product, posting)
   }
 
   // A sale adds one receipt for its whole amount. That goes to just the products that were sold,
@@ -120,6 +122,21 @@ pub fn Ledger.record(edit self, date: time.Date, event: Event) fails Refusal {
   @apply(date, event) catch TooLarge(_) { fail :too_large }
   if closed is some(end) { @closed_months.push(end) }
   @date = date
+}
+
+// Whether `after` has this posting, at the rate and multipliers in these books.
+spec fn Ledger.is_posted_in(
+  self,
+  after: rules.Pools,
+  person: Str,
+  product: Str,
+  posting: Posting,
+) -> Bool {
+  was = rules.holding_in(@pools, person, product)
+  now = rules.holding_in(after, person, product)
+  @pools.has(product)
+    and @members.get(person) is some(member)
+    and rules.is_posted(was, now, posting, member.hourly_rate, @multipliers)
 }
 
 // How things stood at the end of each month that has any events, including the latest one so far.
@@ -177,6 +194,7 @@ table may_post(status: Status, posting: Posting) -> Bool {
 
 fn Ledger.post(edit self, person: Str, product: Str, posting: Posting) {
   claim rules.changes_only(old @pools, @pools, person, product)
+  claim if succeeds { (old self).is_posted_in(@pools, person, product, posting) }
 
   member = @member(person)
   if not may_post(member.status, posting) { fail Refusal.departed(person) }
@@ -187,6 +205,12 @@ fn Ledger.post(edit self, person: Str, product: Str, posting: Posting) {
 }
 
 fn post_to(edit held: Holding, posting: Posting, member: Member, multipliers: Multipliers) {
+  proved require if posting is :work(_) { held.work_kept == 100 }
+
+  claim if succeeds {
+    rules.is_posted(old held, held, posting, member.hourly_rate, multipliers)
+  }
+
   match posting {
     :work(hours) =>
       held.log_work(storable(i128(hours.units) * member.hourly_rate), multipliers.work)

@@ -6,7 +6,7 @@ import ./holding { Holding }
 import ./ledger { Member, Multipliers }
 import ./pool { Pool }
 import ./receipt { Portion, repaid_by }
-import ./units { Multiplier }
+import ./units { Money, Multiplier }
 
 pub type Pools = Map<Text, Pool>  // by product
 
@@ -36,6 +36,47 @@ pub spec fn changes_only(before: Pools, after: Pools, person: Str, product: Str)
   every other_person: Text, other_product: Text {
     (other_person == person and other_product == product)
       or is_unchanged(before, after, other_person, other_product)
+  }
+}
+
+// Whether `after` is what a posting makes of its own holding. A point is 10,000 units of stake, and
+// hours, multipliers and the value of work are in hundredths.
+pub spec fn is_posted(
+  before: Holding,
+  after: Holding,
+  posting: Posting,
+  hourly_rate: Money,
+  multipliers: Multipliers,
+) -> Bool {
+  gained = after.stake() - before.stake()
+  match posting {
+    :work(hours) => {
+      value = hours.units * hourly_rate
+      advance = max(before.work.paid - before.work.logged, 0)
+      gained == max(value - advance, 0) * multipliers.work.units
+        and after.work.logged == before.work.logged + value
+        and after.work.paid == before.work.paid
+        and after.differs_only_in(:work, before)
+    }
+    :wages(amount) => {
+      gained <= 0
+        and after.work.logged == before.work.logged
+        and after.work.paid == before.work.paid + amount * 100
+        and after.differs_only_in(:work, before)
+    }
+    :cash(amount) => {
+      gained == amount * 100 * multipliers.cash.units and after.differs_only_in(:cash, before)
+    }
+    :equipment(value) => {
+      gained == value * 100 * multipliers.equipment.units
+        and after.differs_only_in(:equipment, before)
+    }
+    :expense(amount) => {
+      after.spent == before.spent + amount
+        and after.repaid == before.repaid
+        and after.has_stakes_of(before)
+    }
+    :repayment(amount) => after.is_repaid(before, amount)
   }
 }
 
@@ -91,4 +132,9 @@ pub spec fn updates_member(
     }
     else => after == before
   }
+}
+
+// Whether they've left or been bought out.
+pub spec fn has_gone(members: Map<Text, Member>, person: Str) -> Bool {
+  members.get(person) is some(member) and member.status is not :active
 }

@@ -27,6 +27,19 @@ pub type Ledger {
 }
   // Nothing changes money that has already been distributed.
   claim every method { (old @receipts).is_prefix_of(@receipts) }
+  // Someone who has left or been bought out never comes back, and no stake of theirs ever grows.
+  claim every method {
+    every person: Text, product: Text {
+      if rules.has_gone(old @members, person) {
+        rules.has_gone(@members, person)
+          and rules.stake_in(@pools, person, product) <= rules.stake_in(old @pools, person, product)
+      }
+    }
+  }
+  // Someone who has been bought out has no stake in anything, even a product that came later.
+  claim every person: Text, product: Text {
+    if rules.is_bought_out(@members, person) { rules.stake_in(@pools, person, product) == 0 }
+  }
   // Work counts in full for anyone who hasn't gone.
   claim every person: Text, product: Text {
     rules.has_gone(@members, person) or rules.holding_in(@pools, person, product).work_kept == 100
@@ -48,11 +61,7 @@ pub fn Ledger.record(edit self, date: time.Date, event: Event) fails Refusal {
   claim if fails { identical(self, old self) }
 
   // Someone's rate and status change only by an event that names them, and as it says.
-  claim if succeeds {
-    every person: Text {
-      rules.updates_member((old @members).get(person), @members.get(person), person, date, event)
-    }
-  }
+  claim if succeeds { rules.updates_members(old @members, @members, date, event) }
 
   // Each multiplier stays as it was last set.
   claim every risk: Risk {
@@ -116,6 +125,31 @@ pub fn Ledger.record(edit self, date: time.Date, event: Event) fails Refusal {
     rules.is_buyout(old @pools, @pools, person, deal.buyer)
   }
 
+  // Nobody gains by leaving.
+  claim if event is :leave(person, _) {
+    every product: Text {
+      rules.stake_in(@pools, person, product) <= rules.stake_in(old @pools, person, product)
+    }
+  }
+
+  // What a leaver kept stays theirs, unless they're paid for it in wages or by a buyout.
+  claim every person: Text, product: Text {
+    if rules.has_gone(old @members, person) and not rules.pays_off(event, person, product) {
+      rules.stake_in(@pools, person, product) == rules.stake_in(old @pools, person, product)
+    }
+  }
+
+  // A buyout is final, and no later sale pays the seller a share.
+  claim every person: Text {
+    if rules.is_bought_out(old @members, person) { rules.is_bought_out(@members, person) }
+  }
+
+  claim if succeeds and event is :sale(_, _) and @receipts.last() is some(added) {
+    every person: Text {
+      if rules.is_bought_out(old @members, person) { rules.pays_no_share(added, person) }
+    }
+  }
+
   if @date is some(latest) and date < latest { fail :backdated(latest) }
 
   closed = if @date?.year_month() == date.year_month() { none } else { @latest_month() }
@@ -149,6 +183,8 @@ fn Ledger.latest_month(self) -> MonthEnd? {
 }
 
 fn Ledger.apply(edit self, date: time.Date, event: Event) {
+  claim if succeeds { rules.updates_members(old @members, @members, date, event) }
+
   match event {
     :product(name) => {
       if @pools.has(name) { fail Refusal.name_taken(name) }
@@ -263,9 +299,17 @@ fn Ledger.buy_out(edit self, date: time.Date, person: Str, deal: Buyout) {
   if deal.buyer == person { fail Refusal.own_buyer }
   if deal.buyer is some(buyer) { _ = @active_member(buyer) }
 
-  // This works on a copy, since any of the pools may find the buyer's new stake too large.
-  var pools = @pools
-  for _, edit product_pool in pools { product_pool.buy_out(person, deal.buyer) }
-  @pools = pools
+  @pools = after_buyout(@pools, person, deal.buyer)
   @members[person] = Member { ..seller, status: :bought_out(date, deal) }
+}
+
+// This works on a copy, since any of the pools may find the buyer's new stake too large.
+fn after_buyout(pools: Map<Text, Pool>, seller: Str, buyer: Text?) -> Map<Text, Pool> {
+  proved require buyer != seller
+
+  claim if succeeds { rules.is_buyout(pools, result, seller, buyer) }
+
+  var changed = copy pools
+  for _, edit product_pool in changed { product_pool.buy_out(seller, buyer) }
+  changed
 }

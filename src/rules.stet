@@ -5,14 +5,19 @@ import ./events { Event, Posting, Risk, Terms }
 import ./holding { Holding }
 import ./ledger { Member, Multipliers }
 import ./pool { Pool }
-import ./receipt { Portion, repaid_by }
+import ./receipt { Portion, Receipt, repaid_by }
 import ./units { Money, Multiplier }
 
 pub type Pools = Map<Text, Pool>  // by product
+pub type Members = Map<Text, Member>
 
 // Someone who has put nothing into a product, even one that doesn't exist, has an empty holding.
 pub spec fn holding_in(pools: Pools, person: Str, product: Str) -> Holding {
   if pools.get(product) is some(own) { own.holding(person) } else { Holding() }
+}
+
+pub spec fn stake_in(pools: Pools, person: Str, product: Str) -> Int {
+  holding_in(pools, person, product).stake()
 }
 
 // Whether the only change is that everyone has been repaid what these portions say.
@@ -110,31 +115,58 @@ pub spec fn multiplier_for(risk: Risk, multipliers: Multipliers) -> Multiplier {
   }
 }
 
-// Whether `after` is what an event that's accepted makes of one person's rate and status. Each is
-// none if they haven't joined.
-pub spec fn updates_member(
-  before: Member?,
-  after: Member?,
-  person: Str,
+// Whether `after` has the rates and statuses that an accepted event leaves.
+pub spec fn updates_members(
+  before: Members,
+  after: Members,
   date: time.Date,
   event: Event,
 ) -> Bool {
   match event {
-    :join(who, hourly_rate) if who == person => before is none and after == Member { hourly_rate }
-    :rate(who, hourly_rate) if who == person => {
-      before is some(was) and after == Member { ..was, hourly_rate }
+    :join(person, hourly_rate) => {
+      not before.has(person) and is_entered(before, after, person, Member { hourly_rate })
     }
-    :leave(who, terms) if who == person => {
-      before is some(was) and after == Member { ..was, status: :left(date, terms) }
+    :rate(person, hourly_rate) => {
+      before.get(person) is some(was)
+        and is_entered(before, after, person, Member { ..was, hourly_rate })
     }
-    :buyout(who, deal) if who == person => {
-      before is some(was) and after == Member { ..was, status: :bought_out(date, deal) }
+    :leave(person, terms) => {
+      before.get(person) is some(was)
+        and is_entered(before, after, person, Member { ..was, status: :left(date, terms) })
     }
-    else => after == before
+    :buyout(person, deal) => {
+      before.get(person) is some(was)
+        and is_entered(before, after, person, Member { ..was, status: :bought_out(date, deal) })
+    }
+    :product(_) | :multiplier(_, _) | :post(_, _, _) | :sale(_, _) => identical(after, before)
   }
 }
 
+spec fn is_entered(before: Members, after: Members, person: Str, member: Member) -> Bool {
+  after.get(person) == member
+    and every other: Text { other == person or after.get(other) == before.get(other) }
+}
+
 // Whether they've left or been bought out.
-pub spec fn has_gone(members: Map<Text, Member>, person: Str) -> Bool {
+pub spec fn has_gone(members: Members, person: Str) -> Bool {
   members.get(person) is some(member) and member.status is not :active
+}
+
+pub spec fn is_bought_out(members: Members, person: Str) -> Bool {
+  members.get(person) is some(member) and member.status is :bought_out(_, _)
+}
+
+// Whether this event pays someone cash for some or all of their stake in a product.
+pub spec fn pays_off(event: Event, person: Str, product: Str) -> Bool {
+  match event {
+    :post(who, what, :wages(_)) => who == person and what == product
+    :buyout(seller, _) => seller == person
+    else => false
+  }
+}
+
+pub spec fn pays_no_share(received: Receipt, person: Str) -> Bool {
+  every portion in received.portions {
+    every payout in portion.payouts { payout.person != person or payout.share == 0 }
+  }
 }

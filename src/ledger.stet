@@ -27,6 +27,9 @@ pub type Ledger {
 }
   // Nothing changes money that has already been distributed.
   claim every method { (old @receipts).is_prefix_of(@receipts) }
+  // All the receipts together never repay anyone more than they spent, since each repayment has
+  // come off what's owed.
+  claim rules.repays_at_most_spent(@receipts, @pools)
   // Someone who has left or been bought out never comes back, and no stake of theirs ever grows.
   claim every method {
     every person: Text, product: Text {
@@ -269,6 +272,15 @@ fn post_to(edit held: Holding, posting: Posting, member: Member, multipliers: Mu
 }
 
 fn Ledger.distribute(edit self, date: time.Date, amount: Money, sold: Sold) {
+  claim if succeeds {
+    @receipts.size == old @receipts.size + 1
+      and @receipts.last() is some(added)
+      and added.date == date
+      and added.amount == amount
+      and added.is_for(sold)
+      and every portion in added.portions { portion.is_fair(old @pools) }
+  }
+
   claim if succeeds {
     @receipts.last() is some(added) and rules.is_settled(old @pools, @pools, added.portions)
   }

@@ -28,6 +28,16 @@ pub spec fn is_settled(before: Pools, after: Pools, portions: [Portion]) -> Bool
   }
 }
 
+pub spec fn repays_at_most_spent(receipts: [Receipt], pools: Pools) -> Bool {
+  opaque
+
+  every person: Text, product: Text {
+    held = holding_in(pools, person, product)
+    from_receipts = receipts.sum(received => repaid_by(received.portions, person, product))
+    from_receipts <= held.repaid <= held.spent
+  }
+}
+
 pub spec fn is_unchanged(before: Pools, after: Pools, person: Str, product: Str) -> Bool {
   identical(holding_in(after, person, product), holding_in(before, person, product))
 }

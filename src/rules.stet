@@ -75,6 +75,7 @@ pub spec fn is_posted(
     }
     :wages(amount) => {
       gained <= 0
+        and after.work.stake == before.work.stake - before.work.stake_canceled_by(amount * 100)
         and after.work.logged == before.work.logged
         and after.work.paid == before.work.paid + amount * 100
         and after.differs_only_in(:work, before)

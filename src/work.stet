@@ -26,6 +26,33 @@ pub fn WorkAccount.unpaid(self) -> WorkValue { max(@logged - @paid, 0) }
 // Wages beyond the work logged so far, which will cover the next work.
 pub fn WorkAccount.advance(self) -> WorkValue { max(@paid - @logged, 0) }
 
+// The stake that's earned by the oldest `value` of the work in `lots`, or by all of it if there's
+// less than that.
+spec fn stake_of_oldest(lots: [Lot], value: Int) -> Int {
+  oldest = lots.first() else return 0
+  if value <= oldest.value { return value * oldest.multiplier.units }
+  oldest.value * oldest.multiplier.units + stake_of_oldest(lots[1..], value - oldest.value)
+}
+
+proof fn adding_a_lot(lots: [Lot], newest: Lot, value: Int) {
+  require value >= 0
+
+  spec older = lots.sum(lot => lot.value)
+
+  claim stake_of_oldest(lots + [newest], value)
+    == stake_of_oldest(lots, value)
+      + (min(value, older + newest.value) - min(value, older)) * newest.multiplier.units
+
+  if lots.size > 0 and value > lots[0].value {
+    adding_a_lot(lots[1..], newest, value - lots[0].value)
+  }
+}
+
+// The stake that these wages would cancel.
+pub spec fn WorkAccount.stake_canceled_by(self, wages: Int) -> Int {
+  stake_of_oldest(@lots.items(), wages)
+}
+
 pub fn WorkAccount.log(edit self, value: WorkValue, multiplier: Multiplier) {
   claim if fails { identical(self, old self) }
   claim if succeeds { @logged == old @logged + value and @paid == old @paid }
@@ -33,6 +60,15 @@ pub fn WorkAccount.log(edit self, value: WorkValue, multiplier: Multiplier) {
   // Only the part that no advance covers earns a stake.
   claim if succeeds {
     @stake == old @stake + min(value, max(@logged - @paid, 0)) * multiplier.units
+  }
+
+  // New work goes behind the older work, at its own multiplier.
+  claim if succeeds {
+    every wages: WorkValue {
+      reaching_new = min(wages, @unpaid()) - min(wages, (old self).unpaid())
+      @stake_canceled_by(wages)
+        == (old self).stake_canceled_by(wages) + reaching_new * multiplier.units
+    }
   }
 
   at_risk = max(value - @advance(), 0)
@@ -44,6 +80,21 @@ pub fn WorkAccount.log(edit self, value: WorkValue, multiplier: Multiplier) {
     @lots.push_back(Lot { value: at_risk, multiplier })
   }
 
+  spec before = (old @lots).items()
+  spec now = @lots.items()
+  prove every wages: WorkValue {
+    older = before.sum(lot => lot.value)
+    stake_of_oldest(now, wages)
+      == stake_of_oldest(before, wages)
+        + (min(wages, older + at_risk) - min(wages, older)) * multiplier.units
+  } by {
+    if before.size > 0 {
+      adding_a_lot(before[..before.size - 1], before[before.size - 1], wages)
+    }
+
+    if now.size > 0 { adding_a_lot(now[..now.size - 1], now[now.size - 1], wages) }
+  }
+
   @logged = logged
   @stake = stake
 }
@@ -53,6 +104,14 @@ pub fn WorkAccount.pay(edit self, wages: WorkValue) {
   claim if fails { identical(self, old self) }
   claim if succeeds { @paid == old @paid + wages and @logged == old @logged }
   claim @stake <= old @stake
+  claim if succeeds { @stake == old @stake - (old self).stake_canceled_by(wages) }
+
+  // The work that's left keeps its order, so it doesn't matter how wages are split into payments.
+  claim if succeeds {
+    every more: WorkValue {
+      @stake - @stake_canceled_by(more) == old @stake - (old self).stake_canceled_by(wages + more)
+    }
+  }
 
   @paid = storable(i128(@paid) + wages)
   var left = wages
@@ -61,6 +120,10 @@ pub fn WorkAccount.pay(edit self, wages: WorkValue) {
     invariant @stake == @lots.items().sum(lot => lot.value * lot.multiplier.units)
     invariant every lot in @lots { lot.value > 0 }
     invariant @stake <= old @stake and left >= 0
+    invariant every more: WorkValue {
+      @stake - stake_of_oldest(@lots.items(), left + more)
+        == old @stake - stake_of_oldest((old @lots).items(), wages + more)
+    }
 
     oldest = @lots.pop_front() else break
     covered = min(left, oldest.value)

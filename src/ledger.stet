@@ -63,6 +63,20 @@ pub fn Ledger.record(edit self, date: time.Date, event: Event) fails Refusal {
   // An event that's refused changes nothing.
   claim if fails { identical(self, old self) }
 
+  // Nothing can be backdated.
+  spec is_backdated = old @date is some(latest) and date < latest
+
+  claim if succeeds { not is_backdated and @date == date }
+
+  // Income is never turned away from products that have stakes, and anyone on the team can leave.
+  claim if not is_backdated and event is :sale(_, sold) and receipt.is_divisible(sold, old @pools) {
+    succeeds
+  }
+
+  claim if not is_backdated and event is :leave(person, _) {
+    succeeds == ((old @members).has(person) and not rules.has_gone(old @members, person))
+  }
+
   // Someone's rate and status change only by an event that names them, and as it says.
   claim if succeeds { rules.updates_members(old @members, @members, date, event) }
 
@@ -272,6 +286,7 @@ fn post_to(edit held: Holding, posting: Posting, member: Member, multipliers: Mu
 }
 
 fn Ledger.distribute(edit self, date: time.Date, amount: Money, sold: Sold) {
+  claim if receipt.is_divisible(sold, old @pools) { succeeds }
   claim if succeeds {
     @receipts.size == old @receipts.size + 1
       and @receipts.last() is some(added)

@@ -47,7 +47,26 @@ pub spec fn Receipt.is_for(self, sold: Sold) -> Bool {
   }
 }
 
+spec fn has_stakes(product: Str, pools: Map<Text, Pool>) -> Bool {
+  pools.get(product) is some(own) and any _, held in own.holdings { held.stake() > 0 }
+}
+
+// Whether someone has a stake in each product that was sold, and a bundle is well formed.
+pub spec fn is_divisible(sold: Sold, pools: Map<Text, Pool>) -> Bool {
+  match sold {
+    :alone(product) => has_stakes(product, pools)
+    :bundle(items) => is_divisible_bundle(items, pools)
+  }
+}
+
+spec fn is_divisible_bundle(items: [BundleItem], pools: Map<Text, Pool>) -> Bool {
+  items.sum(item => item.price) > 0 and every i, item in items {
+    has_stakes(item.product, pools) and every j in 0..i { items[j].product != item.product }
+  }
+}
+
 pub fn divide(date: time.Date, amount: Money, sold: Sold, pools: Map<Text, Pool>) -> Receipt {
+  claim if is_divisible(sold, pools) { succeeds }
   claim if succeeds {
     result.date == date and result.amount == amount and result.is_for(sold)
   }
@@ -87,6 +106,7 @@ fn divide_bundle(amount: Money, items: [BundleItem], pools: Map<Text, Pool>) -> 
 }
 
 fn divide_portion(amount: Money, product: Str, pools: Map<Text, Pool>) -> Portion {
+  claim if has_stakes(product, pools) { succeeds }
   claim if succeeds {
     result.product == product and result.amount == amount and result.is_fair(pools)
   }

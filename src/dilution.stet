@@ -27,10 +27,27 @@ pub fn percentage(stake: Stake, all_stakes: i128) -> Percentage {
 
 fn Standing.share(self) -> Percentage { percentage(@own, @own + @others) }
 
+// The share that the first `count` movements end on, in hundredths of a percent.
+spec fn share_after(movements: [Movement], count: Int) -> Int {
+  if 0 < count <= movements.size { movements[count - 1].share.units } else { 0 }
+}
+
+spec fn adds_up(movements: [Movement]) -> Bool {
+  every i, moved in movements {
+    moved.share.units == share_after(movements, i) + moved.gained.units - moved.dilution.units
+  }
+}
+
 // Returns a movement for each month in which stakes changed while this person had one.
 pub fn history(months: [MonthEnd], person: Str, product: Str) -> List<Movement> {
+  // Each share is the one before it, or 0 at first, plus what was gained, minus the dilution.
+  claim adds_up(result)
+
   var movements = List<Movement>(), before = Standing {}
   for end in months {
+    invariant adds_up(movements)
+    invariant share_after(movements, movements.size) == before.share().units
+
     pool = end.pools.get(product) else continue
     own = pool.holding(person).stake()
     after = Standing { own, others: pool.all_stakes() - own }

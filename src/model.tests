@@ -2,7 +2,9 @@
 // from the steps that were accepted, and calls none of the library's code.
 import time
 import ./events { BundleItem, Buyout, Event, Posting, Risk, Terms }
+import ./holding { Holding }
 import ./ledger { Ledger }
+import ./pool { Pool }
 import ./units { Hours, Multiplier }
 
 type Person = ann | bo | cy
@@ -12,6 +14,8 @@ type Kind = work | cash | equipment | expense | wages | repayment
 
 // Hours and multipliers are in hundredths.
 type Step =
+  | launch(Product)
+  | join(Person)
   | rate(Person, Amount)
   | multiplier(Risk, Amount)
   | post(Person, Product, Kind, Amount)
@@ -20,12 +24,55 @@ type Step =
   | leave(Person, Terms)
   | buyout(seller: Person, buyer: Person?)
 
+// How the date moves. A year later is a new month with the same number.
+type Wait = same_day | next_day | month_end | next_month | next_year | day_before
+
 // Postings come in runs, or most teams would break up before anyone had a stake.
-data Round { postings: List<(Person, Product, Kind, Amount)>, then: Step } where postings.size <= 6
+data Round { wait: Wait, postings: List<(Person, Product, Kind, Amount)>, pause: Wait, then: Step }
+  where postings.size <= 6
+
+// Cy and the expansion arrive after this many rounds, unless a step brings them in sooner.
+type Delay = Int where 0 <= it <= 2
+
+data History { rounds: List<Round>, delay: Delay }
 
 data Paid { person: Text, product: Text, reimbursed: Int, share: Int }
 
 const first_rate = 7
+const first_day = time.Date { year: 2027, month: 12, day: 30 }
+
+fn Wait.after(self, date: time.Date) -> time.Date {
+  moved = match self {
+    :same_day => some(date)
+    :next_day => date.plus_days(1)
+    :month_end => some(date.year_month().last_day())
+    :next_month => date.with_day(1).plus_months(1)
+    :next_year => date.plus_months(12)
+    :day_before => date.plus_days(-1)
+  }
+
+  moved else panic("a history doesn't last for thousands of years")
+}
+
+// The steps to try, in batches, each of which has one date.
+fn History.batches(self) -> List<(time.Date, List<Step>)> {
+  var date = first_day
+  var batches: List<(time.Date, List<Step>)> = [(date, [:launch(:game), :join(:ann), :join(:bo)])]
+  for at, round in @rounds {
+    if at == @delay { batches.push((date, [:launch(:cellar), :join(:cy)])) }
+    postings = round.postings.map(
+      ((person, product, kind, amount)) => Step.post(person, product, kind, amount)
+    )
+    timed: List<(Wait, List<Step>)> = [(round.wait, postings), (round.pause, [round.then])]
+    for (wait, steps) in timed {
+      dated = wait.after(date)
+      batches.push((dated, steps))
+      if dated > date { date = dated }
+    }
+  }
+
+  batches
+}
 
 fn posted(steps: [Step], person: Person, product: Product, kind: Kind) -> Int {
   steps.sum(step => {
@@ -63,7 +110,8 @@ fn is_bought_out(steps: [Step], person: Person) -> Bool {
 }
 
 fn is_active(steps: [Step], person: Person) -> Bool {
-  not is_bought_out(steps, person)
+  steps.has(:join(person))
+    and not is_bought_out(steps, person)
     and not steps.any(step => step is :leave(who, _) and who == person)
 }
 
@@ -100,7 +148,22 @@ fn apportion(amount: Int, weights: [Int]) -> List<Int>? {
   parts
 }
 
-type Model { steps: List<Step> = [], paid: List<Paid> = [] }
+// Each accepted step has a date.
+type Model { steps: List<Step> = [], dates: List<time.Date> = [], paid: List<Paid> = [] }
+
+fn Model.steps_through(self, last_day: time.Date) -> [Step] {
+  @steps[..@dates.count(date => date <= last_day)]
+}
+
+fn Model.knows_names_in(self, step: Step) -> Bool {
+  match step {
+    :post(person, product, _, _) => @steps.has(:join(person)) and @steps.has(:launch(product))
+    :rate(person, _) | :leave(person, _) | :buyout(person, _) => @steps.has(:join(person))
+    :sale(_, product) => @steps.has(:launch(product))
+    :bundle(_, _, _) => Product.all.all(product => @steps.has(:launch(product)))
+    :launch(_) | :join(_) | :multiplier(_, _) => true
+  }
+}
 
 fn Model.owed(self, person: Person, product: Product) -> Int {
   own = @paid.filter(paid => paid.person == person.name and paid.product == product.name)
@@ -137,8 +200,11 @@ fn Model.divide(self, amount: Int, product: Product) -> List<Paid>? {
 }
 
 // Returns whether the step is accepted.
-fn Model.record(edit self, step: Step) -> Bool {
+fn Model.record(edit self, date: time.Date, step: Step) -> Bool {
+  if @dates.any(earlier => earlier > date) or not @knows_names_in(step) { return false }
+
   is_accepted = match step {
+    :launch(_) | :join(_) => not @steps.has(step)
     :multiplier(_, _) | :post(_, _, :expense, _) => true
     :post(person, product, :repayment, amount) => amount <= @owed(person, product)
     :post(person, product, :wages, amount) => {
@@ -160,7 +226,11 @@ fn Model.record(edit self, step: Step) -> Bool {
     }
   }
 
-  if is_accepted { @steps.push(step) }
+  if is_accepted {
+    @steps.push(step)
+    @dates.push(date)
+  }
+
   is_accepted
 }
 
@@ -178,6 +248,8 @@ fn Model.pay(edit self, parts: [(Product, Int)]) -> Bool {
 
 fn event_for(step: Step) -> Event {
   match step {
+    :launch(product) => :product(product.name)
+    :join(person) => :join(person.name, first_rate)
     :rate(person, rate) => :rate(person.name, rate)
     :multiplier(risk, hundredths) => :multiplier(risk, Multiplier.units(hundredths))
     :post(person, product, kind, amount) =>
@@ -203,8 +275,8 @@ fn posting_for(kind: Kind, amount: Amount) -> Posting {
   }
 }
 
-fn accepts(edit books: Ledger, event: Event) -> Bool {
-  books.record(time.Date { year: 2026, month: 1, day: 1 }, event) catch _ { return false }
+fn accepts(edit books: Ledger, date: time.Date, step: Step) -> Bool {
+  books.record(date, event_for(step)) catch _ { return false }
   true
 }
 
@@ -219,22 +291,20 @@ fn all_paid(books: Ledger) -> List<Paid> {
   })
 }
 
-test "the ledger accepts, counts and pays just what the model does" (rounds: List<Round>) {
-  var books = Ledger(), model = Model {}
-  for product in Product.all { expect accepts(edit books, :product(product.name)) }
-  for person in Person.all { expect accepts(edit books, :join(person.name, first_rate)) }
+fn holding_in(pools: Map<Text, Pool>, person: Person, product: Product) -> Holding {
+  pools.get(product.name)?.holding(person.name) else Holding()
+}
 
-  for round in rounds {
-    postings = round.postings.map(
-      ((person, product, kind, amount)) => Step.post(person, product, kind, amount)
-    )
-    for step in postings + [round.then] {
-      expect accepts(edit books, event_for(step)) == model.record(step)
+test "the ledger accepts, counts and pays just what the model does" (history: History) {
+  var books = Ledger(), model = Model {}
+  for (date, steps) in history.batches() {
+    for step in steps {
+      expect accepts(edit books, date, step) == model.record(date, step)
     }
 
     for product in Product.all {
       for person in Person.all {
-        held = books.pools[product.name].holding(person.name)
+        held = holding_in(books.pools, person, product)
         expect held.stake() == stake(model.steps, person, product)
         expect held.owed() == model.owed(person, product)
       }
@@ -242,4 +312,33 @@ test "the ledger accepts, counts and pays just what the model does" (rounds: Lis
   }
 
   expect all_paid(books) == model.paid
+}
+
+// Returns the books and the model, after each has been offered every step.
+fn History.play(self) -> (Ledger, Model) {
+  var books = Ledger(), model = Model {}
+  for (date, steps) in @batches() {
+    for step in steps {
+      _ = accepts(edit books, date, step)
+      _ = model.record(date, step)
+    }
+  }
+
+  (books, model)
+}
+
+test "each month that has events ends with the stakes of its last day" (history: History) {
+  (books, model) = history.play()
+  var months = model.dates.map(date => date.year_month())
+  months.dedup()
+  expect books.months().map(end => end.month) == months
+
+  for end in books.months() {
+    steps = model.steps_through(end.month.last_day())
+    for product in Product.all {
+      for person in Person.all {
+        expect holding_in(end.pools, person, product).stake() == stake(steps, person, product)
+      }
+    }
+  }
 }

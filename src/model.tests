@@ -7,13 +7,13 @@ import ./ledger { Ledger }
 import ./pool { Pool }
 import ./units { Hours, Multiplier }
 
-type Person = ann | bo | cy
-type Product = game | cellar
+pub type Person = ann | bo | cy
+pub type Product = game | cellar
 type Amount = Int where 0 <= it <= 500
-type Kind = work | cash | equipment | expense | wages | repayment
+pub type Kind = work | cash | equipment | expense | wages | repayment
 
 // Hours and multipliers are in hundredths.
-type Step =
+pub type Step =
   | launch(Product)
   | join(Person)
   | rate(Person, Amount)
@@ -34,9 +34,12 @@ data Round { wait: Wait, postings: List<(Person, Product, Kind, Amount)>, pause:
 // Cy and the expansion arrive after this many rounds, unless a step brings them in sooner.
 type Delay = Int where 0 <= it <= 2
 
-data History { rounds: List<Round>, delay: Delay }
+pub data History { rounds: List<Round>, delay: Delay }
 
-data Paid { person: Text, product: Text, reimbursed: Int, share: Int }
+pub data Paid { person: Text, product: Text, reimbursed: Int, share: Int }
+
+// One product's part of the sale that is step number `at`.
+pub data Part { at: Int, product: Product, income: Int, paid: List<Paid> }
 
 const first_rate = 7
 const first_day = time.Date { year: 2027, month: 12, day: 30 }
@@ -74,7 +77,7 @@ fn History.batches(self) -> List<(time.Date, List<Step>)> {
   batches
 }
 
-fn posted(steps: [Step], person: Person, product: Product, kind: Kind) -> Int {
+pub fn posted(steps: [Step], person: Person, product: Product, kind: Kind) -> Int {
   steps.sum(step => {
     if step is :post(who, what, how, amount) and (who, what, how) == (person, product, kind) {
       amount
@@ -115,7 +118,7 @@ fn is_active(steps: [Step], person: Person) -> Bool {
     and not steps.any(step => step is :leave(who, _) and who == person)
 }
 
-fn stake(steps: [Step], person: Person, product: Product) -> Int {
+pub fn stake(steps: [Step], person: Person, product: Product) -> Int {
   if is_bought_out(steps, person) { return 0 }
 
   var kept = Terms { work: 100, cash: 100, equipment: 100 }, bought = 0
@@ -149,9 +152,11 @@ fn apportion(amount: Int, weights: [Int]) -> List<Int>? {
 }
 
 // Each accepted step has a date.
-type Model { steps: List<Step> = [], dates: List<time.Date> = [], paid: List<Paid> = [] }
+pub data Model { steps: List<Step> = [], dates: List<time.Date> = [], parts: List<Part> = [] }
 
-fn Model.steps_through(self, last_day: time.Date) -> [Step] {
+fn Model.paid(self) -> List<Paid> { @parts.flat_map(part => part.paid) }
+
+pub fn Model.steps_through(self, last_day: time.Date) -> [Step] {
   @steps[..@dates.count(date => date <= last_day)]
 }
 
@@ -165,15 +170,15 @@ fn Model.knows_names_in(self, step: Step) -> Bool {
   }
 }
 
-fn Model.owed(self, person: Person, product: Product) -> Int {
-  own = @paid.filter(paid => paid.person == person.name and paid.product == product.name)
+pub fn Model.owed(self, person: Person, product: Product) -> Int {
+  own = @paid().filter(paid => paid.person == person.name and paid.product == product.name)
   posted(@steps, person, product, :expense)
     - posted(@steps, person, product, :repayment)
     - own.sum(paid => paid.reimbursed)
 }
 
 // People in the order in which they first had anything to do with this product.
-fn Model.holders(self, product: Product) -> List<Person> {
+pub fn Model.holders(self, product: Product) -> List<Person> {
   var people = List<Person>()
   for at, step in @steps {
     if step is :post(who, what, _, _) and what == product { people.push_unique(who) }
@@ -239,10 +244,14 @@ fn Model.work_value(self, person: Person, product: Product) -> Int {
   earned(plain, person, product, :work) / 100
 }
 
-fn Model.pay(edit self, parts: [(Product, Int)]) -> Bool {
-  var paid = List<Paid>()
-  for (product, amount) in parts { paid += @divide(amount, product) else return false }
-  @paid += paid
+fn Model.pay(edit self, incomes: [(Product, Int)]) -> Bool {
+  var parts = List<Part>()
+  for (product, income) in incomes {
+    paid = @divide(income, product) else return false
+    parts.push(Part { at: @steps.size, product, income, paid })
+  }
+
+  @parts += parts
   true
 }
 
@@ -311,11 +320,11 @@ test "the ledger accepts, counts and pays just what the model does" (history: Hi
     }
   }
 
-  expect all_paid(books) == model.paid
+  expect all_paid(books) == model.paid()
 }
 
 // Returns the books and the model, after each has been offered every step.
-fn History.play(self) -> (Ledger, Model) {
+pub fn History.play(self) -> (Ledger, Model) {
   var books = Ledger(), model = Model {}
   for (date, steps) in @batches() {
     for step in steps {

@@ -1,5 +1,7 @@
 // These tests run the real main on a simulated machine.
 import server/scenarios { CommandResult, run_command, write_file }
+import ./model { History }
+import ./model_journal { journal_text }
 
 const example: [u8] = embed "../examples/hollow.journal"
 
@@ -107,5 +109,31 @@ test "a journal that can't be used prints only a complaint" with scenarios {
       == CommandResult { exit_code: 1, stderr: "revshare: the journal isn't UTF-8 text\n" }
     expect run_command("receipts x")
       == CommandResult { exit_code: 2, stderr: "revshare: \"x\": no such file or folder\n" }
+  })
+}
+
+type Report = receipts | statements
+type Offset = Int where -1 <= it <= 1
+
+// The date is that of one of the journal's lines, or a day to either side.
+test "a report as of a date is the report on the journal cut at that date" (
+  history: History,
+  line: u16,
+  offset: Offset,
+) with scenarios {
+  (_, books) = history.play()
+  last_day = books.dates[line % books.dates.size].plus_days(offset) else panic("there's such a day")
+  scenarios.run(main, autostart: false, () => {
+    write_file("whole", journal_text(books))
+    write_file("cut", journal_text(books, last_day))
+    for kind in Report.all {
+      stdout = run_command("{kind.name} cut").stdout
+      expect run_command("{kind.name} whole --as-of {last_day}") == CommandResult { stdout }
+
+      // Later lines only add receipts to those that were already printed.
+      if kind == :receipts {
+        expect run_command("receipts whole").stdout.starts_with(stdout)
+      }
+    }
   })
 }

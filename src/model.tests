@@ -41,7 +41,7 @@ pub data Paid { person: Text, product: Text, reimbursed: Int, share: Int }
 // One product's part of the sale that is step number `at`.
 pub data Part { at: Int, product: Product, income: Int, paid: List<Paid> }
 
-const first_rate = 7
+pub const first_rate = 7
 const first_day = time.Date { year: 2027, month: 12, day: 30 }
 
 fn Wait.after(self, date: time.Date) -> time.Date {

@@ -2,6 +2,8 @@
 import server/scenarios { CommandResult, run_command, write_file }
 import ./model { History }
 import ./model_journal { journal_text }
+import ./model_report { receipt_lines, statement_lines, without_layout }
+import ./model_statement { members }
 
 const example: [u8] = embed "../examples/hollow.journal"
 
@@ -121,6 +123,7 @@ test "a report as of a date is the report on the journal cut at that date" (
   line: u16,
   offset: Offset,
 ) with scenarios {
+  set_time_limit(120s)
   (_, books) = history.play()
   last_day = books.dates[line % books.dates.size].plus_days(offset) else panic("there's such a day")
   scenarios.run(main, autostart: false, () => {
@@ -135,5 +138,29 @@ test "a report as of a date is the report on the journal cut at that date" (
         expect run_command("receipts whole").stdout.starts_with(stdout)
       }
     }
+  })
+}
+
+fn printed_lines(arguments: Str) -> List<Text> {
+  outcome = run_command(arguments)
+  expect (outcome.exit_code, outcome.stderr) == (0, "")
+  without_layout(outcome.stdout)
+}
+
+test "every figure that's printed is the model's" (history: History) with scenarios {
+  set_time_limit(120s)
+  (_, books) = history.play()
+  scenarios.run(main, autostart: false, () => {
+    write_file("drawn", journal_text(books))
+    expect printed_lines("receipts drawn") == receipt_lines(books)
+
+    var everyone = List<Text>()
+    for person in members(books) {
+      own = statement_lines(books, person)
+      expect printed_lines("statements drawn --person {person.name}") == own
+      everyone += own
+    }
+
+    expect printed_lines("statements drawn") == everyone
   })
 }

@@ -108,7 +108,7 @@ fn earned(steps: [Step], person: Person, product: Product, risk: Risk) -> Int {
   total
 }
 
-fn is_bought_out(steps: [Step], person: Person) -> Bool {
+pub fn is_bought_out(steps: [Step], person: Person) -> Bool {
   steps.any(step => step is :buyout(seller, _) and seller == person)
 }
 
@@ -119,7 +119,12 @@ fn is_active(steps: [Step], person: Person) -> Bool {
 }
 
 pub fn stake(steps: [Step], person: Person, product: Product) -> Int {
-  if is_bought_out(steps, person) { return 0 }
+  stakes(steps, person, product).sum()
+}
+
+// What they hold from work, from cash and from equipment, and what they bought.
+pub fn stakes(steps: [Step], person: Person, product: Product) -> [Int; 4] {
+  if is_bought_out(steps, person) { return [0; 4] }
 
   var kept = Terms { work: 100, cash: 100, equipment: 100 }, bought = 0
   for at, step in steps {
@@ -129,10 +134,12 @@ pub fn stake(steps: [Step], person: Person, product: Product) -> Int {
     }
   }
 
-  earned(steps, person, product, :work) * kept.work / 100
-    + earned(steps, person, product, :cash) * kept.cash / 100
-    + earned(steps, person, product, :equipment) * kept.equipment / 100
-    + bought * kept.cash / 100
+  [
+    earned(steps, person, product, :work) * kept.work / 100,
+    earned(steps, person, product, :cash) * kept.cash / 100,
+    earned(steps, person, product, :equipment) * kept.equipment / 100,
+    bought * kept.cash / 100,
+  ]
 }
 
 // Rounds every part down, and then hands out the odd units one at a time.
@@ -239,7 +246,7 @@ fn Model.record(edit self, date: time.Date, step: Step) -> Bool {
   is_accepted
 }
 
-fn Model.work_value(self, person: Person, product: Product) -> Int {
+pub fn Model.work_value(self, person: Person, product: Product) -> Int {
   plain = @steps.filter(step => step is :rate(_, _) | :post(_, _, :work, _))
   earned(plain, person, product, :work) / 100
 }

@@ -92,6 +92,18 @@ test "a statement shows an advance, and fractions of a unit" with scenarios {
   })
 }
 
+test "a statement's totals can pass 64 bits" with scenarios {
+  (cash, most) = (Int.max_value() / 10_000, Int.max_value())
+  people = ["Ann", "Bo"].flat_map(name => ["join {name} 1", "cash {name} Game {cash}"])
+  entries: List<Text> = ["product Game"] + people + List<Text>.filled(3, "sale {most} Game")
+  input = entries.map(entry => "2026-01-01 {entry}").join("\n")
+  with_example(() => {
+    lines = without_layout(run_command("statements - --person Ann", input: input).stdout)
+    expect lines.has("Game: 50.00%, a stake of 922,337,203,685,477 of 1,844,674,407,370,954 points")
+    expect lines.last() == "Paid from receipts: 13,835,058,055,282,163,712"
+  })
+}
+
 test "there's no statement for someone who hasn't joined yet" with scenarios {
   with_example(() => {
     expect run_command("statements hollow --person Dee --as-of 2026-01-31")

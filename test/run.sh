@@ -25,3 +25,10 @@ expect_all_paid ' P[0-9]'
 
 "$PROGRAM" statements journal > out
 expect_all_paid '^Paid from receipts'
+
+# A report that couldn't be written mustn't pass for a complete one.
+if [ -w /dev/full ]; then
+  code=0
+  "$PROGRAM" statements journal > /dev/full 2> complaint || code=$?
+  [ "$code" -eq 3 ] || { echo "lost output gave the exit code $code"; exit 1; }
+fi

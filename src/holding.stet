@@ -31,7 +31,12 @@ pub fn Holding.stake(self) -> Stake {
 }
 
 // Expenses that haven't been repaid yet.
-pub fn Holding.owed(self) -> Money { @spent - @repaid }
+pub fn Holding.owed(self) -> Money {
+  // The claims on a sale call this too, so they wouldn't notice if it were too low.
+  claim result + @repaid == @spent
+
+  @spent - @repaid
+}
 
 // Whether every stake, and the work behind it, is just as it was in `before`.
 pub spec fn Holding.has_stakes_of(self, before: Holding) -> Bool {

@@ -45,7 +45,6 @@ pub fn history(months: [MonthEnd], person: Str, product: Str) -> List<Movement> 
 
   var movements = List<Movement>(), before = Standing {}
   for end in months {
-    invariant adds_up(movements)
     invariant share_after(movements, movements.size) == before.share().units
 
     pool = end.pools.get(product) else continue

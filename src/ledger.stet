@@ -300,7 +300,19 @@ fn Ledger.distribute(edit self, date: time.Date, amount: Money, sold: Sold) {
     @receipts.last() is some(added) and rules.is_settled(old @pools, @pools, added.portions)
   }
 
+  claim if succeeds and @receipts.last() is some(added) {
+    every person: Text {
+      if rules.is_bought_out(old @members, person) { rules.pays_no_share(added, person) }
+    }
+  }
+
   divided = receipt.divide(date, amount, sold, @pools)
+
+  // A receipt that's fair pays no share to anyone without a stake.
+  prove every person: Text {
+    if rules.is_bought_out(@members, person) { rules.pays_no_share(divided, person) }
+  }
+
   for at, portion in divided.portions {
     invariant rules.is_settled(old @pools, @pools, divided.portions[..at])
 
@@ -312,7 +324,11 @@ fn Ledger.distribute(edit self, date: time.Date, amount: Money, sold: Sold) {
 }
 
 fn Ledger.leave(edit self, date: time.Date, person: Str, terms: Terms) {
+  claim succeeds == ((old @members).has(person) and not rules.has_gone(old @members, person))
   claim if succeeds { rules.is_departure(old @pools, @pools, person, terms) }
+  claim every product: Text {
+    rules.stake_in(@pools, person, product) <= rules.stake_in(old @pools, person, product)
+  }
 
   @members[person] = Member { ..@active_member(person), status: :left(date, terms) }
   for _, edit product_pool in @pools { product_pool.leave(person, terms) }

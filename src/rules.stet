@@ -177,6 +177,8 @@ pub spec fn pays_off(event: Event, person: Str, product: Str) -> Bool {
 }
 
 pub spec fn pays_no_share(received: Receipt, person: Str) -> Bool {
+  opaque
+
   every portion in received.portions {
     every payout in portion.payouts { payout.person != person or payout.share == 0 }
   }

@@ -40,3 +40,8 @@
 - Names are matched exactly, including case, and a journal's can't have control characters.
 - An event is refused if it takes one of a person's totals in a product past 64 bits. For a stake,
   that's about 922 trillion points.
+- A statement has a row for a month only if the product's stakes ended it changed, and the person had
+  one at its start or its end. If they began it with none, their whole share counts as gained.
+- A statement leaves out a receipt in which the person had no stake and was repaid nothing.
+- Percentages are rounded to two places, with a half rounded up. Payments never use those figures.
+- With `--as-of`, the journal's later lines are still checked, and a mistake in one stops the report.

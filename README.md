@@ -55,23 +55,59 @@ from text. examples/demo.stet is a whole program:
     tmp/demo
 
 ## What's proved
+These hold for any events that a `Ledger` records. The claims are in src/ledger.stet, and
+src/rules.stet defines their terms.
+
+**Sales**
 - The payments from each accepted sale are whole units, none negative, and add up to exactly its amount.
-- Nothing that a ledger records changes an earlier receipt, and a refused event changes nothing at all.
+- Nothing that a ledger records changes an earlier receipt.
 - A sale pays only for stakes and expenses in the products that were sold, and what's put into one
   product changes no other. So expansion work earns nothing from sales of the base game alone.
-- Wages are set in full against that person's work on that product, and only the work that they
-  haven't covered has a stake.
-- A product's expenses are repaid before it pays any share, and no receipt repays someone more than
-  the books say they're owed.
-- Each share, and each product's part of a bundle, is less than one unit from its exact proportion.
-- On leaving, someone keeps the agreed part of each stake and is still owed their expenses. A buyout
-  leaves the seller no stake, and nobody gets a share without one.
+- A product's expenses are repaid before it pays any share. Each repayment comes off what's owed, so
+  all the receipts together never repay anyone more than they spent. A sale changes no stake.
+- Each share, each repayment from a receipt that's too small for the expenses, and each product's
+  part of a bundle is less than one unit from its exact proportion.
+
+**Contributions**
+- Work adds hours × rate × multiplier points, apart from any work that an advance covers. Cash and
+  equipment add their value × multiplier. An expense or a repayment changes no stake.
+- The rate and the multipliers that apply are the ones that were last set.
+- Wages are set in full against that person's work on that product, and cancel just the points that
+  their oldest unpaid work earned. Work that has all been paid for has no stake.
+- A contribution or a payment changes nobody else's stake or expenses. Adding a product or a person,
+  or setting a rate or a multiplier, changes nobody's.
+
+**Leaving and buyouts**
+- On leaving, someone keeps the agreed part of each stake and is still owed their expenses. After
+  that their points never go up, and go down only by wages for that product or by a buyout.
+- A buyout leaves the seller no stake, then or ever after, and no later sale pays them a share.
+  They're still owed their expenses. A buyer gains just the points that the seller had.
+- Neither changes anyone else's points or expenses, and nobody who has gone can come back.
+
+**Refusals**
+- A refused event changes nothing at all, and a backdated one is always refused.
+- Otherwise, anyone on the team can leave, and a sale is accepted if someone has a stake in each
+  product that was sold. A bundle also has to list each product once, and have a price above 0.
 - The ledger's own arithmetic on money and points never overflows.
 
-## What's only tested
-- Against an independent model, on generated histories: which events are accepted, that the right
-  rate and multiplier are used, that wages cancel the oldest work first, that each sale's repayments
-  come off what's owed, who gets an odd unit, and that people earn no new stake once they've gone.
-- By examples: reading a journal, statements, dilution, and all that the command prints.
+The proofs stop at the ledger, and don't cover reading a journal or printing a report. Of statements,
+just one thing is proved: in each history that the library returns, *Held* is the figure before it
+plus *Gained* minus *Dilution*. That those are the right figures is only tested.
 
-As a sale is recorded, each repayment is also checked at run time against what's owed.
+## What's only tested
+- Against an independent model, on generated histories of three people and two products, with small
+  amounts, that run over months and years:
+  - which other events are accepted, and who gets an odd unit
+  - the stakes at each month's end
+  - that each statement has that person's own stakes, dilution and payments
+  - every figure that the command prints, with or without `--person`
+- On the same histories: that a journal gives the same books as recording its events, that a report
+  `--as-of` a date is the report on the journal cut at that date, and that the statements add up to
+  the receipts.
+- By examples: mistakes in a journal, the reason that's given for a refusal, the reports' layout, exit
+  codes, and amounts at the 64-bit limit. test/run.sh runs ten years of a team of 30.
+
+## What's checked at run time
+As a sale is recorded, each repayment is checked against what's owed, and each payout against the
+product's holders. A mistake there would stop the program, and the proofs above don't rule out such
+a stop. The arithmetic in statements and reports is checked for overflow as it runs.

@@ -74,15 +74,15 @@ src/rules.stet defines their terms.
 - The rate and the multipliers that apply are the ones that were last set.
 - Wages are set in full against that person's work on that product, and cancel just the points that
   their oldest unpaid work earned. Work that has all been paid for has no stake.
-- A contribution or a payment changes nobody else's stake or expenses. Adding a product or a person,
-  or setting a rate or a multiplier, changes nobody's.
+- None of those entries changes anyone else's stake or expenses. Adding a product or a person, or
+  setting a rate or a multiplier, changes nobody's.
 
 **Leaving and buyouts**
 - On leaving, someone keeps the agreed part of each stake and is still owed their expenses. After
   that their points never go up, and go down only by wages for that product or by a buyout.
 - A buyout leaves the seller no stake, then or ever after, and no later sale pays them a share.
   They're still owed their expenses. A buyer gains just the points that the seller had.
-- Neither changes anyone else's points or expenses, and nobody who has gone can come back.
+- Neither changes a bystander's points or expenses, and nobody who has gone can come back.
 
 **Refusals**
 - A refused event changes nothing at all, and a backdated one is always refused.

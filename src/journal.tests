@@ -66,3 +66,9 @@ test "the books as of a date include that day, and later lines are still checked
   expect replay(text, second).pools.keys() == ["A", "B"]
   expect replay(text + "2026-01-02 product E", second) fails BadLine { number: 5, .. }
 }
+
+test "a comment can't hide the entry that an editor shows on the next line" {
+  ending = each("\r", "\u{b}", "\u{c}", "\u{85}", "\u{2028}", "\u{2029}")
+  expect complaint("2026-01-01 product A\n# the expansion{ending}2026-01-01 product B\n")
+    == "line 2: there's a line break in this line that isn't LF or CR LF"
+}

@@ -34,3 +34,54 @@ test "a journal gives the same books as recording its events" (history: History)
   (recorded, books) = history.play()
   expect journal.replay(journal_text(books)) == recorded
 }
+
+// Every character that Unicode says ends a line, and CR LF.
+table Ending   | text: Str {
+  lf           | "\n"
+  cr_lf        | "\r\n"
+  cr           | "\r"
+  vertical_tab | "\u{b}"
+  form_feed    | "\u{c}"
+  next_line    | "\u{85}"
+  line         | "\u{2028}"
+  paragraph    | "\u{2029}"
+}
+
+// What someone writes after an entry. It may take more lines, which have no entries.
+data Tail { comments: List<(Text?, Ending)> } where 1 <= comments.size <= 3
+
+fn Tail.text(self) -> Text {
+  var text = ""
+  for (comment, ending) in @comments {
+    if comment is some(words) {
+      text.add(" # ")
+      for c in words.chars {
+        if not c.is_unsafe_to_print() { text.push_char(c) }
+      }
+    }
+
+    text.add(ending.text)
+  }
+
+  text
+}
+
+test "however its lines end, a journal is read in full or else refused" (
+  history: History,
+  line: u16,
+  tail: Tail,
+) {
+  (recorded, books) = history.play()
+  plain = journal_text(books)
+  var text = ""
+  for at, each_line in plain.lines() {
+    text += each_line + if at == line % books.steps.size { tail.text() } else { "\n" }
+  }
+
+  replayed = journal.replay(text) catch _ {
+    expect tail.comments.any(((_, ending)) => ending is not :lf | :cr_lf)
+    return
+  }
+
+  expect replayed == recorded
+}

@@ -13,8 +13,9 @@ wrong argument or a file that can't be read, and 3 if output was lost.
 
 ## The journal
 Each line is a date and an entry, as in `2026-01-31 work Ann Hollow 7.5`, in date order. A name is
-one word, and `#` starts a comment. Amounts are whole currency units, so to share out cents, write
-every amount and rate in cents. Hours and multipliers may have two decimal places.
+one word, and a word that begins with `#` starts a comment. Lines end in LF or CR LF, and any other
+line break in the middle of one is a mistake. Amounts are whole currency units, so to share out
+cents, write every amount and rate in cents. Hours and multipliers may have two decimal places.
 
 | Entry | What it does |
 |-|-|
@@ -101,9 +102,9 @@ plus *Gained* minus *Dilution*. That those are the right figures is only tested.
   - the stakes at each month's end
   - that each statement has that person's own stakes, dilution and payments
   - every figure that the command prints, with or without `--person`
-- On the same histories: that a journal gives the same books as recording its events, that a report
-  `--as-of` a date is the report on the journal cut at that date, and that the statements add up to
-  the receipts.
+- On the same histories: that a journal gives the same books as recording its events, that no comment
+  or line ending hides an entry, that a report `--as-of` a date is the report on the journal cut at
+  that date, and that the statements add up to the receipts.
 - By examples: mistakes in a journal, the reason that's given for a refusal, the reports' layout, exit
   codes, and amounts at the 64-bit limit. test/run.sh runs ten years of a team of 30.
 

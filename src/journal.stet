@@ -3,6 +3,7 @@ must only panic explicitly
 
 import decimal
 import time
+import unicode
 import ./events { BundleItem, Buyout, Event, Refusal, Risk, Terms }
 import ./ledger { Ledger }
 import ./units { Hours, Money, Multiplier, Percent }
@@ -23,7 +24,12 @@ pub table Keyword | form: Str {
   buyout          | "PERSON PRICE [by BUYER]"
 }
 
-pub type Problem = wrong_word(expected: Text, found: Text) | wrong_form(Keyword) | refused(Refusal)
+pub type Problem =
+  | wrong_word(expected: Text, found: Text)
+  | wrong_form(Keyword)
+  | stray_line_break
+  | refused(Refusal)
+
 pub data BadLine { number: Int, problem: Problem }
 
 pub BadLine is Shown {
@@ -31,6 +37,7 @@ pub BadLine is Shown {
     reason: Text = match @problem {
       :wrong_word(expected, found) => "expected {expected}, but found \"{found}\""
       :wrong_form(keyword) => "expected DATE {keyword.name} {keyword.form}"
+      :stray_line_break => "there's a line break in this line that isn't LF or CR LF"
       :refused(refusal) => "{refusal}"
     }
 
@@ -55,6 +62,9 @@ pub fn replay(text: Str, as_of: time.Date? = none) -> Ledger fails BadLine {
 
 // Returns none if the line is blank. A word that begins with # starts a comment.
 pub fn parse_line(line: Str) -> (time.Date, Event)? fails Problem {
+  // Editors disagree on whether these end a line, so what follows one may be an entry or a comment.
+  if unicode.trim(line).chars.any(is_line_break) { fail :stray_line_break }
+
   all_words = line.words().list()
   words = all_words[..all_words.find_where(word => word.starts_with("#")) else all_words.size]
   first = try words.first()
@@ -65,6 +75,8 @@ pub fn parse_line(line: Str) -> (time.Date, Event)? fails Problem {
 
   (date, parse_event(keyword, words[2..]))
 }
+
+fn is_line_break(c: Char) -> Bool { c is '\n'..='\r' | '\u{85}' | '\u{2028}' | '\u{2029}' }
 
 fn parse_event(keyword: Keyword, words: [Str]) -> Event fails Problem {
   match (keyword, words) {

@@ -30,6 +30,7 @@ test "each kind of line" {
 test "comments, blank lines and a Windows editor's marks are skipped" {
   expect event("\tsale  90 Game#2 # from the shop") == :sale(90, :alone("Game#2"))
   expect replay("\u{feff}# notes\r\n\r\n2026-01-01 product Game\r\n").pools.keys() == ["Game"]
+  expect replay("# notes\r\r\n\u{c}2026-01-01 product Game\r").pools.keys() == ["Game"]
 }
 
 test "a word that doesn't fit is refused" {

@@ -1,3 +1,5 @@
+import tasks
+
 const today = time.Date { year: 2026, month: 3, day: 10 }
 
 // Ann charges 40 an hour and Bo 25, and they make Game and its expansion, Cellar.
@@ -193,4 +195,21 @@ test "a buyout that's too large in one product changes none" {
   ])
   expect books.record(today, :buyout("Ann", Buyout { price: 1, buyer: "Bo" })) fails :too_large
   expect books.points("Ann", "Game") == 1
+}
+
+test "years of work at two multipliers take little time and memory" {
+  months = tasks.isolated(limits: tasks.Limits { cpu: :total(200ms), memory: 8 << 20 }, () => {
+    var books = team([])
+    for day in 0..7300 {
+      date = today.plus_days(day) else panic("there's such a day")
+      for multiplier in [Multiplier.units(200), Multiplier.units(300)] {
+        books.record(date, :multiplier(:work, multiplier))
+        books.record(date, :post("Ann", "Game", :work(4)))
+      }
+    }
+
+    books.months().size
+  })
+
+  expect months == 241
 }

@@ -291,7 +291,7 @@ fn posting_for(kind: Kind, amount: Amount) -> Posting {
   }
 }
 
-fn accepts(edit books: Ledger, date: time.Date, step: Step) -> Bool {
+pub fn accepts(edit books: Ledger, date: time.Date, step: Step) -> Bool {
   books.record(date, event_for(step)) catch _ { return false }
   true
 }

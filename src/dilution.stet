@@ -47,9 +47,9 @@ pub fn history(months: [MonthEnd], person: Str, product: Str) -> List<Movement> 
   for end in months {
     invariant share_after(movements, movements.size) == before.share().units
 
-    pool = end.pools.get(product) else continue
-    own = pool.holding(person).stake()
-    after = Standing { own, others: pool.all_stakes() - own }
+    stakes = end.stakes.get(product) else continue
+    own = stakes.get(person) else 0
+    after = Standing { own, others: stakes.values().sum(stake => i128(stake)) - own }
     if after != before and (before.own > 0 or own > 0) {
       movements.push(movement(end.month, before, after))
     }

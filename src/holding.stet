@@ -66,10 +66,8 @@ pub spec fn Holding.is_repaid(self, before: Holding, amount: Int) -> Bool {
 }
 
 pub fn Holding.log_work(edit self, value: WorkValue, multiplier: Multiplier) {
-  var account = @work
-  account.log(value, multiplier)
-  @check_room_for(account.stake - @work.stake)
-  @work = account
+  @check_room_for(@work.stake_for(value, multiplier))
+  @work.log(value, multiplier)
 }
 
 pub fn Holding.pay_wages(edit self, wages: Money) {

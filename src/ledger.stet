@@ -7,7 +7,7 @@ import ./holding { Holding }
 import ./pool { Pool }
 import ./receipt { Receipt }
 import ./rules
-import ./units { Money, Multiplier, TooLarge, storable }
+import ./units { Money, Multiplier, Stake, TooLarge, storable }
 
 pub data Member { hourly_rate: Money, status: Status = :active }
 
@@ -15,7 +15,8 @@ pub type Status = active | left(time.Date, Terms) | bought_out(time.Date, Buyout
 
 internal data Multipliers { work: Multiplier = 1, cash: Multiplier = 1, equipment: Multiplier = 1 }
 
-pub data MonthEnd { month: time.YearMonth, pools: Map<Text, Pool> }
+// The stakes are by product, and then by person.
+pub data MonthEnd { month: time.YearMonth, stakes: Map<Text, Map<Text, Stake>> }
 
 pub type Ledger {
   pub readonly date: time.Date? = none,  // of the latest event
@@ -190,13 +191,16 @@ spec fn Ledger.is_posted_in(
     and rules.is_posted(was, now, posting, member.hourly_rate, @multipliers)
 }
 
-// How things stood at the end of each month that has any events, including the latest one so far.
+// The stakes at the end of each month that has any events, including the latest one so far.
 pub fn Ledger.months(self) -> List<MonthEnd> {
   if @latest_month() is some(latest) { @closed_months + [latest] } else { [] }
 }
 
 fn Ledger.latest_month(self) -> MonthEnd? {
-  MonthEnd { month: (try @date).year_month(), pools: @pools }
+  MonthEnd {
+    month: (try @date).year_month(),
+    stakes: Map.of_pairs(@pools.map((product, own) => (copy product, own.stakes()))),
+  }
 }
 
 fn Ledger.apply(edit self, date: time.Date, event: Event) {
@@ -271,12 +275,10 @@ fn post_to(edit held: Holding, posting: Posting, member: Member, multipliers: Mu
     :equipment(value) => held.risk_equipment(value, multipliers.equipment)
     :expense(amount) => held.add_expense(amount)
     :wages(amount) => {
-      held.pay_wages(amount)
-
       // Less than a unit of advance is only the last payment being rounded up.
-      if member.status is not :active and held.work.advance() >= 100 {
-        fail Refusal.advance_after_leaving
-      }
+      advance = i128(amount) * 100 + held.work.paid - held.work.logged
+      if member.status is not :active and advance >= 100 { fail Refusal.advance_after_leaving }
+      held.pay_wages(amount)
     }
     :repayment(amount) => {
       if amount > held.owed() { fail Refusal.more_than_owed(held.owed()) }

@@ -353,7 +353,8 @@ test "each month that has events ends with the stakes of its last day" (history:
     steps = model.steps_through(end.month.last_day())
     for product in Product.all {
       for person in Person.all {
-        expect holding_in(end.pools, person, product).stake() == stake(steps, person, product)
+        held = end.stakes.get(product.name)?.get(person.name) else 0
+        expect held == stake(steps, person, product)
       }
     }
   }

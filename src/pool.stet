@@ -3,7 +3,7 @@ must only panic explicitly
 
 import ./events { Terms }
 import ./holding { Holding }
-import ./units { Money }
+import ./units { Money, Stake }
 import ./waterfall { Claimant, Payout }
 
 // The holdings are in the order in which they were opened, which settles ties in rounding.
@@ -16,11 +16,20 @@ pub fn Pool.holding(self, person: Str) -> Holding { @holdings.get(person) else H
 
 pub fn Pool.all_stakes(self) -> i128 { @holdings.map((_, held) => i128(held.stake())).sum() }
 
-// Changes one person's holding, or nothing at all if `change` fails.
+pub fn Pool.stakes(self) -> Map<Text, Stake> {
+  Map.of_pairs(@holdings.map((person, held) => (copy person, held.stake())))
+}
+
+// Changes one person's holding in place, so `change` has to check before it edits. A holding is
+// only opened if that succeeds.
 pub fn Pool.update<E>(edit self, person: Str, change: fn(edit Holding) fails E) {
-  var changed = @holding(person)
-  change(edit changed)
-  @holdings[person] = changed
+  if edit @holdings.get(person) is some(held) {
+    change(edit held)
+  } else {
+    var opened = Holding()
+    change(edit opened)
+    @holdings[person] = opened
+  }
 }
 
 pub fn Pool.leave(edit self, person: Str, terms: Terms) {

@@ -53,6 +53,14 @@ pub spec fn WorkAccount.stake_canceled_by(self, wages: Int) -> Int {
   stake_of_oldest(@lots.items(), wages)
 }
 
+// The stake that logging this work would add.
+pub fn WorkAccount.stake_for(self, value: WorkValue, multiplier: Multiplier) -> Stake {
+  storable(i128(@uncovered(value)) * multiplier.units)
+}
+
+// The part of some new work that no advance covers.
+fn WorkAccount.uncovered(self, value: WorkValue) -> WorkValue { max(value - @advance(), 0) }
+
 pub fn WorkAccount.log(edit self, value: WorkValue, multiplier: Multiplier) {
   claim if fails { identical(self, old self) }
   claim if succeeds { @logged == old @logged + value and @paid == old @paid }
@@ -71,9 +79,9 @@ pub fn WorkAccount.log(edit self, value: WorkValue, multiplier: Multiplier) {
     }
   }
 
-  at_risk = max(value - @advance(), 0)
+  at_risk = @uncovered(value)
   logged = storable(i128(@logged) + value)
-  stake = storable(@stake + i128(at_risk) * multiplier.units)
+  stake = storable(i128(@stake) + @stake_for(value, multiplier))
   if edit @lots.last() is some(newest) and newest.multiplier == multiplier {
     newest.value += at_risk
   } else if at_risk > 0 {

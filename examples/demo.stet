@@ -1,8 +1,6 @@
 // Uses the library directly, with no journal.
+import revshare { Event, Ledger }
 import time
-import /src/events { Event }
-import /src/ledger { Ledger }
-import /src/statement
 
 fn main() {
   history: List<Event> = [
@@ -21,5 +19,5 @@ fn main() {
   }
 
   // Prints "Ann 600" and "Bo 400".
-  for drawn in statement.for_everyone(books) { Console.print("{drawn.person} {drawn.total()}") }
+  for drawn in revshare.statements(books) { Console.print("{drawn.person} {drawn.total()}") }
 }

@@ -1,12 +1,9 @@
 // The command that drives the library. It reads a journal, prints a report, and saves nothing.
 import cli
 import io
+import revshare { Ledger }
 import system
 import time
-import ./journal
-import ./ledger { Ledger }
-import ./report
-import ./statement
 
 // Shares a game's income among the people who risked work, cash and equipment on it.
 data Options { command: Command }
@@ -34,16 +31,16 @@ data NoStatement { person: Text }
 fn run(command: Command) -> Text {
   match command {
     :receipts(file, options) => {
-      read_books(file, options.as_of).receipts.map(report.receipt_text).join("\n")
+      read_books(file, options.as_of).receipts.map(revshare.receipt_text).join("\n")
     }
     :statements(file, options) => {
-      var drawn = statement.for_everyone(read_books(file, options.as_of))
+      var drawn = revshare.statements(read_books(file, options.as_of))
       if options.person is some(name) {
         drawn.retain(each => each.person == name)
         if drawn.is_empty() { fail NoStatement { person: name } }
       }
 
-      drawn.map(report.statement_text).join("\n{"-".repeat(80)}\n\n")
+      drawn.map(revshare.statement_text).join("\n{"-".repeat(80)}\n\n")
     }
   }
 }
@@ -51,7 +48,7 @@ fn run(command: Command) -> Text {
 fn read_books(file: cli.FileOrDash, as_of: time.Date?) -> Ledger {
   var input = io.reader_or_stdin(file.path())
   text = input.read_all().into_text() else fail NotUtf8 {}
-  journal.replay(text, as_of)
+  revshare.replay(text, as_of)
 }
 
 fn complain(exit_code: u8, message: Str) -> u8 {
@@ -62,7 +59,7 @@ fn main() -> u8 {
   options = cli.read<Options>("revshare") catch e { return cli.report(e) }
   output = run(options.command) catch failure {
     return match failure {
-      journal.BadLine(bad) => complain(1, "{bad}")
+      revshare.BadLine(bad) => complain(1, "{bad}")
       NotUtf8(_) => complain(1, "the journal isn't UTF-8 text")
       NoStatement(missing) => complain(2, "{missing.person} hasn't joined")
       io.Error(e) => complain(2, "{e}")

@@ -3,10 +3,10 @@
 Shares a small game's income among the people who risked unpaid work, cash and equipment on it.
 It's a library, and a command that runs it on a text journal.
 
-    stet build
-    tmp/main receipts examples/hollow.journal
-    tmp/main statements examples/hollow.journal
-    tmp/main statements examples/hollow.journal --person Cy --as-of 2026-04-30
+    stet build src/revshare/main.stet -o tmp/revshare
+    tmp/revshare receipts examples/hollow.journal
+    tmp/revshare statements examples/hollow.journal
+    tmp/revshare statements examples/hollow.journal --person Cy --as-of 2026-04-30
 
 `-` reads the journal from standard input. The exit code is 1 for a mistake in the journal, 2 for a
 wrong argument or a file that can't be read, and 3 if output was lost.
@@ -48,8 +48,11 @@ negative when their stakes shrank. A second table has your payment from each rec
 *reimbursed*, and your *share* of the *profit* that was left after everyone's expenses.
 
 ## The library
+In your own project, run `stet add DIR team/revshare`, where DIR is this folder, and write
+`import team/revshare`. revshare.stet lists what it offers.
+
 Make a `Ledger` (src/ledger.stet), and `record` each `Event` (src/events.stet), which may fail with a
-`Refusal`. Then read its `receipts`, or call `statement.for_everyone`. `journal.replay` makes a ledger
+`Refusal`. Then read its `receipts`, or call `revshare.statements`. `revshare.replay` makes a ledger
 from text. examples/demo.stet is a whole program:
 
     stet build examples/demo.stet -o tmp/demo

@@ -65,32 +65,34 @@ pub spec fn Holding.is_repaid(self, before: Holding, amount: Int) -> Bool {
   @repaid == before.repaid + amount and @spent == before.spent and @has_stakes_of(before)
 }
 
-pub fn Holding.log_work(edit self, value: WorkValue, multiplier: Multiplier) {
+internal fn Holding.log_work(edit self, value: WorkValue, multiplier: Multiplier) {
   @check_room_for(@work.stake_for(value, multiplier))
   @work.log(value, multiplier)
 }
 
-pub fn Holding.pay_wages(edit self, wages: Money) {
+internal fn Holding.pay_wages(edit self, wages: Money) {
   claim if succeeds { @work.paid == old @work.paid + wages * 100 }
 
   @work.pay(in_hundredths(wages))
 }
 
-pub fn Holding.risk_cash(edit self, amount: Money, multiplier: Multiplier) {
+internal fn Holding.risk_cash(edit self, amount: Money, multiplier: Multiplier) {
   earned = stake_for(amount, multiplier)
   @check_room_for(earned)
   @cash_stake += earned
 }
 
-pub fn Holding.risk_equipment(edit self, value: Money, multiplier: Multiplier) {
+internal fn Holding.risk_equipment(edit self, value: Money, multiplier: Multiplier) {
   earned = stake_for(value, multiplier)
   @check_room_for(earned)
   @equipment_stake += earned
 }
 
-pub fn Holding.add_expense(edit self, amount: Money) { @spent = storable(i128(@spent) + amount) }
+internal fn Holding.add_expense(edit self, amount: Money) {
+  @spent = storable(i128(@spent) + amount)
+}
 
-pub fn Holding.repay(edit self, amount: Money) {
+internal fn Holding.repay(edit self, amount: Money) {
   require amount <= @owed()
 
   @repaid += amount
@@ -106,7 +108,7 @@ pub spec fn Holding.follows_terms(self, before: Holding, terms: Terms) -> Bool {
     and @has_expenses_of(before)
 }
 
-pub fn Holding.leave(edit self, terms: Terms) {
+internal fn Holding.leave(edit self, terms: Terms) {
   claim @follows_terms(old self, terms)
 
   @work_kept = terms.work
@@ -126,7 +128,7 @@ pub spec fn Holding.has_bought(self, before: Holding, stake: Int) -> Bool {
     and identical(self, Holding { ..before, bought_stake: @bought_stake })
 }
 
-pub fn Holding.buy(edit self, stake: Stake) {
+internal fn Holding.buy(edit self, stake: Stake) {
   claim if succeeds { @has_bought(old self, stake) }
 
   @check_room_for(stake)

@@ -22,7 +22,7 @@ pub fn Pool.stakes(self) -> Map<Text, Stake> {
 
 // Changes one person's holding in place, so `change` has to check before it edits. A holding is
 // only opened if that succeeds.
-pub fn Pool.update<E>(edit self, person: Str, change: fn(edit Holding) fails E) {
+internal fn Pool.update<E>(edit self, person: Str, change: fn(edit Holding) fails E) {
   if edit @holdings.get(person) is some(held) {
     change(edit held)
   } else {
@@ -32,7 +32,7 @@ pub fn Pool.update<E>(edit self, person: Str, change: fn(edit Holding) fails E) 
   }
 }
 
-pub fn Pool.leave(edit self, person: Str, terms: Terms) {
+internal fn Pool.leave(edit self, person: Str, terms: Terms) {
   claim @holding(person).follows_terms((old self).holding(person), terms)
   claim every other: Text {
     other == person or identical(@holding(other), (old self).holding(other))
@@ -55,7 +55,7 @@ pub spec fn Pool.follows_buyout(self, before: Pool, seller: Str, buyer: Text?) -
   }
 }
 
-pub fn Pool.buy_out(edit self, seller: Str, buyer: Text?) {
+internal fn Pool.buy_out(edit self, seller: Str, buyer: Text?) {
   proved require buyer != seller
 
   claim if succeeds { @follows_buyout(old self, seller, buyer) }
@@ -92,7 +92,7 @@ pub spec fn Pool.is_divided_fairly(self, amount: Int, payouts: [Payout]) -> Bool
 
 // Works out who gets what. Returns none if there's money left after expenses and nobody has a
 // stake.
-pub fn Pool.divide(self, amount: Money) -> List<Payout>? {
+internal fn Pool.divide(self, amount: Money) -> List<Payout>? {
   claim if result is some(payouts) {
     waterfall.total_paid(payouts) == amount and @is_divided_fairly(amount, payouts)
   }
@@ -111,7 +111,7 @@ pub spec fn repaid_to(person: Str, payouts: [Payout]) -> Int {
 }
 
 // Records the repayments in what `divide` has just returned.
-pub fn Pool.settle(edit self, payouts: [Payout]) {
+internal fn Pool.settle(edit self, payouts: [Payout]) {
   // What's been repaid is no longer owed, and no stake changes.
   claim every person: Text {
     @holding(person).is_repaid((old self).holding(person), repaid_to(person, payouts))

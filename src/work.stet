@@ -54,14 +54,14 @@ pub spec fn WorkAccount.stake_canceled_by(self, wages: Int) -> Int {
 }
 
 // The stake that logging this work would add.
-pub fn WorkAccount.stake_for(self, value: WorkValue, multiplier: Multiplier) -> Stake {
+internal fn WorkAccount.stake_for(self, value: WorkValue, multiplier: Multiplier) -> Stake {
   storable(i128(@uncovered(value)) * multiplier.units)
 }
 
 // The part of some new work that no advance covers.
 fn WorkAccount.uncovered(self, value: WorkValue) -> WorkValue { max(value - @advance(), 0) }
 
-pub fn WorkAccount.log(edit self, value: WorkValue, multiplier: Multiplier) {
+internal fn WorkAccount.log(edit self, value: WorkValue, multiplier: Multiplier) {
   claim if fails { identical(self, old self) }
   claim if succeeds { @logged == old @logged + value and @paid == old @paid }
 
@@ -108,7 +108,7 @@ pub fn WorkAccount.log(edit self, value: WorkValue, multiplier: Multiplier) {
 }
 
 // Pays for the oldest work first, and takes back the stake that it earned.
-pub fn WorkAccount.pay(edit self, wages: WorkValue) {
+internal fn WorkAccount.pay(edit self, wages: WorkValue) {
   claim if fails { identical(self, old self) }
   claim if succeeds { @paid == old @paid + wages and @logged == old @logged }
   claim @stake <= old @stake

@@ -2,7 +2,7 @@
 # Adds the library to another project, as its users do, and runs a program there.
 set -eu
 
-library=$(cd "$(dirname "$0")/.." && pwd)
+library=$PWD
 scratch=$(mktemp -d)
 trap 'rm -rf "$scratch"' EXIT
 

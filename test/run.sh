@@ -1,6 +1,12 @@
 #!/bin/sh
-# Runs the built program, $PROGRAM, on ten years of daily work and sales by a team of 30.
+# Builds the command, and runs it on ten years of daily work and sales by a team of 30.
 set -eu
+
+scratch=$(mktemp -d)
+trap 'rm -rf "$scratch"' EXIT
+PROGRAM=$scratch/revshare
+stet build src/revshare/main.stet -o "$PROGRAM"
+cd "$scratch"
 
 awk 'BEGIN {
   print "2020-01-01 product Game\n2020-01-01 product Cellar"

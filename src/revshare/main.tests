@@ -1,11 +1,11 @@
 // These tests run the real main on a simulated machine.
 import server/scenarios { CommandResult, run_command, write_file }
-import ./model { History }
-import ./model_journal { journal_text }
-import ./model_report { receipt_lines, statement_lines, without_layout }
-import ./model_statement { members }
+import ../model { History }
+import ../model_journal { journal_text }
+import ../model_report { receipt_lines, statement_lines, without_layout }
+import ../model_statement { members }
 
-const example: [u8] = embed "../examples/hollow.journal"
+const example: [u8] = embed "../../examples/hollow.journal"
 
 fn with_example(scene: fn()) {
   scenarios.run(main, autostart: false, () => {

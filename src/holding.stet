@@ -19,7 +19,13 @@ pub type Holding {
   claim @repaid <= @spent
   claim @work.stake + @cash_stake + @equipment_stake + @bought_stake <= Int.max_value()
 
-pub fn Holding.new() -> Holding { Holding {} }
+pub fn Holding.new() -> Holding {
+  // The ledger's claims start from this too, so they wouldn't notice if it weren't empty.
+  claim result.stake() == 0 and result.spent == 0
+  claim result.work.logged == 0 and result.work.paid == 0
+
+  Holding {}
+}
 
 pub fn Holding.work_stake(self) -> Stake { percent_of(@work.stake, @work_kept) }
 

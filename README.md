@@ -92,6 +92,8 @@ src/rules.stet defines their terms.
 - A refused event changes nothing at all, and a backdated one is always refused.
 - Otherwise, anyone on the team can leave, and a sale is accepted if someone has a stake in each
   product that was sold. A bundle also has to list each product once, and have a price above 0.
+- Work, cash, equipment, wages, expenses and repayments are accepted for anyone on the team, in any
+  product that has been added, unless they'd repay more than is owed or a figure would pass 64 bits.
 - The ledger's own arithmetic on money and points never overflows.
 
 The proofs stop at the ledger, and don't cover reading a journal or printing a report. Of statements,

@@ -78,6 +78,11 @@ pub fn Ledger.record(edit self, date: time.Date, event: Event) fails Refusal {
     succeeds == ((old @members).has(person) and not rules.has_gone(old @members, person))
   }
 
+  // A posting for someone on the team is accepted, as long as it can be counted.
+  claim if not is_backdated and event is :post(person, product, posting) {
+    if (old self).is_postable(person, product, posting) { succeeds }
+  }
+
   // Someone's rate and status change only by an event that names them, and as it says.
   claim if succeeds { rules.updates_members(old @members, @members, date, event) }
 
@@ -176,6 +181,15 @@ pub fn Ledger.record(edit self, date: time.Date, event: Event) fails Refusal {
   @date = date
 }
 
+// Whether this is for a product that exists, by someone on the team, and their holding has room.
+spec fn Ledger.is_postable(self, person: Str, product: Str, posting: Posting) -> Bool {
+  held = rules.holding_in(@pools, person, product)
+  @pools.has(product)
+    and @members.get(person) is some(member)
+    and member.status is :active
+    and rules.has_room_for(held, posting, member.hourly_rate, @multipliers)
+}
+
 // Whether `after` has this posting, at the rate and multipliers in these books.
 spec fn Ledger.is_posted_in(
   self,
@@ -250,6 +264,7 @@ table may_post(status: Status, posting: Posting) -> Bool {
 }
 
 fn Ledger.post(edit self, person: Str, product: Str, posting: Posting) {
+  claim if (old self).is_postable(person, product, posting) { succeeds }
   claim rules.changes_only(old @pools, @pools, person, product)
   claim if succeeds { (old self).is_posted_in(@pools, person, product, posting) }
 
@@ -263,6 +278,10 @@ fn Ledger.post(edit self, person: Str, product: Str, posting: Posting) {
 
 fn post_to(edit held: Holding, posting: Posting, member: Member, multipliers: Multipliers) {
   proved require if posting is :work(_) { held.work_kept == 100 }
+
+  claim if member.status is :active and (old held).work_kept == 100 {
+    if rules.has_room_for(old held, posting, member.hourly_rate, multipliers) { succeeds }
+  }
 
   claim if succeeds {
     rules.is_posted(old held, held, posting, member.hourly_rate, multipliers)
@@ -288,6 +307,7 @@ fn post_to(edit held: Holding, posting: Posting, member: Member, multipliers: Mu
 }
 
 fn Ledger.distribute(edit self, date: time.Date, amount: Money, sold: Sold) {
+  claim if fails { identical(self, old self) }
   claim if receipt.is_divisible(sold, old @pools) { succeeds }
   claim if succeeds {
     @receipts.size == old @receipts.size + 1

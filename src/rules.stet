@@ -96,6 +96,30 @@ pub spec fn is_posted(
   }
 }
 
+// Whether a posting repays no more than is owed, and leaves every total small enough to count.
+pub spec fn has_room_for(
+  held: Holding,
+  posting: Posting,
+  hourly_rate: Money,
+  multipliers: Multipliers,
+) -> Bool {
+  match posting {
+    :work(hours) => {
+      held.work.logged + hours.units * hourly_rate <= Int.max_value()
+        and has_room_to_risk(held, hours.units * hourly_rate, multipliers.work)
+    }
+    :cash(amount) => has_room_to_risk(held, amount * 100, multipliers.cash)
+    :equipment(value) => has_room_to_risk(held, value * 100, multipliers.equipment)
+    :expense(amount) => held.spent + amount <= Int.max_value()
+    :wages(amount) => held.work.paid + amount * 100 <= Int.max_value()
+    :repayment(amount) => held.repaid + amount <= held.spent
+  }
+}
+
+spec fn has_room_to_risk(held: Holding, hundredths: Int, multiplier: Multiplier) -> Bool {
+  hundredths <= Int.max_value() and held.stake() + hundredths * multiplier.units <= Int.max_value()
+}
+
 // Whether the leaver keeps the agreed part of each stake, and nobody else's holding has changed.
 pub spec fn is_departure(before: Pools, after: Pools, leaver: Str, terms: Terms) -> Bool {
   every person: Text, product: Text {

@@ -109,6 +109,7 @@ internal fn WorkAccount.log(edit self, value: WorkValue, multiplier: Multiplier)
 
 // Pays for the oldest work first, and takes back the stake that it earned.
 internal fn WorkAccount.pay(edit self, wages: WorkValue) {
+  claim fails == (old @paid + wages > Int.max_value())
   claim if fails { identical(self, old self) }
   claim if succeeds { @paid == old @paid + wages and @logged == old @logged }
   claim @stake <= old @stake

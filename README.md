@@ -9,7 +9,8 @@ It's a library, and a command that runs it on a text journal.
     tmp/revshare statements examples/hollow.journal --person Cy --as-of 2026-04-30
 
 `-` reads the journal from standard input. The exit code is 1 for a mistake in the journal, 2 for a
-wrong argument or a file that can't be read, and 3 if output was lost.
+wrong argument or a file that can't be read, and 3 if output was lost. A closed pipe, as with
+`| head`, ends it quietly with 141.
 
 ## The journal
 Each line is a date and an entry, as in `2026-01-31 work Ann Hollow 7.5`, in date order. A name is
@@ -110,10 +111,13 @@ plus *Gained* minus *Dilution*. That those are the right figures is only tested.
 - On the same histories: that a journal gives the same books as recording its events, that no comment
   or line ending hides an entry, that a report `--as-of` a date is the report on the journal cut at
   that date, and that the statements add up to the receipts.
+- That any one kind of event can be recorded daily for ten years, within limits on time and memory.
 - By examples: mistakes in a journal, the reason that's given for a refusal, the reports' layout, exit
-  codes, and amounts at the 64-bit limit. test/run.sh runs ten years of a team of 30.
+  codes, and amounts at the 64-bit limit. test/run.sh runs ten years of a team of 30, and
+  test/package.sh uses the library from another project.
 
 ## What's checked at run time
-As a sale is recorded, each repayment is checked against what's owed, and each payout against the
-product's holders. A mistake there would stop the program, and the proofs above don't rule out such
-a stop. The arithmetic in statements and reports is checked for overflow as it runs.
+As a sale is recorded, the repayments are checked against what's owed, each part of it against the
+products, and each payout against the product's holders. A mistake there would stop the program, and
+the proofs above don't rule out such a stop, even for a sale that they say is accepted.
+The arithmetic in statements and reports is checked for overflow as it runs.
